@@ -1,0 +1,22 @@
+# Notes
+
+## Open questions about the spec
+- **May part of a course transfer?** The program says no, which never promises a student more than a
+  registrar would grant. A transfer course that counts uses all of its credits from the cap, even if
+  its requirement needs fewer. So a 4-credit course can't count with 3 credits of the cap left.
+- **May a course's spare credits go to a second requirement?** The program says no, since no course
+  counts twice. A 4-credit course in a 3-credit requirement loses a credit.
+- **Does a code mean the same course at every school?** The program says yes. If another school uses
+  a code for something else, the adviser has to give that course another code in the transcript.
+- **Does a course count on the day that its time runs out?** The program says yes. With a limit of 5
+  years, a course from 2022-01-06 counts on 2027-01-06, and has expired on 2027-01-07.
+
+## Rules that must always hold
+1. No lawful allocation leaves the student less to study than the one that's shown.
+2. No course counts twice, and of several equivalent courses only one counts at all.
+3. A course only counts toward a requirement that accepts it, and never once it has expired, as
+   judged on the adviser's date.
+4. Transfer credit stays within its cap.
+5. The credits remaining are just what the allocation leaves unmet.
+6. Every unused course has a reason, and the reason is true.
+7. A mistake in a file is refused with its line, and never guessed at.
