@@ -1,0 +1,59 @@
+// Random problems, and a slow model that solves them from the spec's words. It calls none of the
+// program's functions.
+import random
+import ./allocation { Candidate }
+
+pub data Sample { courses: List<Candidate>, needs: List<Size>, cap: Size }
+
+const credit_mixes: List<List<Size>> = [
+  [300],
+  [300, 400],
+  [0, 100, 200, 300, 500],
+  [150, 250, 300, 450],
+  [200, 267, 300, 333],
+]
+
+// The requirements need about as much as the courses offer, which is when choices matter most.
+pub fn random_sample(seed: u64, course_count: Size, requirement_count: Size) -> Sample {
+  var rng = random.new(seed), courses = List<Candidate>()
+  mix = credit_mixes[rng.below(credit_mixes.size)]
+  percent_fitting = 25 + 25 * rng.below(4)
+  for at in 0..course_count {
+    group = if at > 0 and rng.below(5) == 0 { courses[rng.below(at)].group } else { at }
+    fits = List.filled_by(requirement_count, _ => rng.below(100) < percent_fitting)
+    credits = mix[rng.below(mix.size)]
+    courses.push(Candidate { credits, is_transfer: rng.below(5) < 2, group, fits })
+  }
+
+  largest_need = 2 + 5 * course_count / max(requirement_count, 1)
+  needs = List<Size>.filled_by(requirement_count, _ => 100 * rng.below(largest_need))
+  Sample { courses, needs, cap: 100 * rng.below(2 * course_count + 1) }
+}
+
+// The credits that an allocation leaves, or none if it breaks a rule.
+pub fn Sample.score(self, allocation: [Int?]) -> Int? {
+  var lacking = @needs.map(need => Int(need)), transferred = 0, groups = Set<Int>()
+  for at, place in allocation {
+    requirement = place else continue
+    course = @courses[at]
+    if not course.fits[requirement] or groups.has(course.group) { return none }
+    groups.add(course.group)
+    if course.is_transfer { transferred += course.credits }
+    lacking[requirement] -= course.credits
+  }
+
+  if transferred > @cap { none } else { lacking.sum(credits => max(credits, 0)) }
+}
+
+// Tries every allocation that begins with `start`.
+pub fn Sample.fewest(self, start: [Int?] = []) -> Int {
+  var fewest = @score(start) else return Int.max_value()
+  if start.size == @courses.size { return fewest }
+  for choice in 0..=@needs.size {
+    var longer = copy start
+    longer.push(if choice < @needs.size { choice } else { none })
+    fewest = min(fewest, @fewest(longer))
+  }
+
+  fewest
+}
