@@ -1,0 +1,32 @@
+const header = "course,completed,credits,school\n"
+
+fn mistake_in(text: Str) -> Text {
+  _ = parse(text) catch e { return "{e.line}: {e.message}" }
+  "no mistake"
+}
+
+test "reads a spreadsheet's export, with its columns in any order" {
+  [course] = parse(
+    "\u{feff}School, Credits ,Title,COURSE,Completed\r\n"
+      + "\"Valley, North\", 2.5 ,Algebra,Math 101, 2024-02-29\r\n,,,,\r\n"
+  ) else panic("expected one course")
+  expect course.code.text == "Math 101" and course.school.text == "Valley, North"
+  expect course.credits == 2.5
+  expect "{course.completed}" == "2024-02-29"
+}
+
+test "a student may have no courses" { expect parse(header).is_empty() }
+
+test "a mistake is refused with its line" {
+  expect mistake_in("") == "1: the header has no 'course' column"
+  expect mistake_in("course,completed,credits\n") == "1: the header has no 'school' column"
+  expect mistake_in("{header}A,2024-01-01,3,X\n\nB,2023-02-29,3,X\n")
+    == "4: expected a date such as 2024-05-31, but found '2023-02-29'"
+  expect mistake_in("{header}A,2024-01-01,-3,X\n")
+    == "2: expected credits from 0 to 100000, with at most two decimals, but found '-3'"
+  expect mistake_in("{header},2024-01-01,3,X\n") == "2: the course is blank"
+  expect mistake_in("{header}A,2024-01-01,3,\n") == "2: the school is blank"
+  expect mistake_in("{header}\"A,2024-01-01,3,X\n") == "2: a quote isn't closed"
+  expect parse("{header}A,2024-01-01,3\n") fails Mistake { line: 2, .. }
+  expect parse("course,completed,credits,school,Credits\n") fails Mistake { line: 1, .. }
+}
