@@ -1,0 +1,55 @@
+const top = "certificate: Books\nschool: Home\ntransfer cap: 6\n"
+const core = "requirement: Core\ncredits: 3\ncourses: A\n"
+
+fn mistake_in(text: Str) -> Text {
+  _ = parse(text) catch e { return "{e.line}: {e.message}" }
+  "no mistake"
+}
+
+fn Certificate.identify(self, code: Str) -> Text { @equivalents.identity(read_name(code, "it", 0)) }
+
+test "reads every kind of line" {
+  rules = parse(
+    "\u{feff}# A comment\r\n{top}\r\nRequirement: Code: Part 1\r\n  credits: 4.5\n"
+      + "  courses: C# 101, CS 2\n  courses: CS 3\n  within: 2 Years\n{core}equivalent: B, A\n"
+  )
+  expect rules.title.text == "Books" and rules.school.key == "home" and rules.transfer_cap == 6
+  [first, second] = rules.requirements else panic("expected two requirements")
+  expect first.title.text == "Code: Part 1" and first.credits == 4.5
+  expect first.accepted.keys() == ["c#101", "cs2", "cs3"]
+  expect first.max_age_months == 24 and second.max_age_months is none
+  expect second.accepted.has(rules.identify("b"))
+}
+
+test "equivalence carries across lines" {
+  rules =
+    parse("{top}equivalent: A, B\nequivalent: C, D\nequivalent: E, F\nequivalent: d, b\n{core}")
+  expect rules.identify(each("B", "C", "D")) == rules.identify("A")
+  expect rules.identify(each("E", "F", "G")) != rules.identify("A")
+  expect rules.identify("E") == rules.identify("F")
+}
+
+expect parse_months("1 year") == 12 and parse_months("18 months") == 18
+expect parse_months(each("", "5", "-1 years", "1.5 years", "5 days", "10001 years")) is none
+
+test "a mistake is refused with its line" {
+  expect mistake_in("") == "1: the certificate has no 'certificate:' line"
+  expect mistake_in("certificate: Books\nschool: Home\n{core}")
+    == "1: the certificate has no 'transfer cap:' line"
+  expect mistake_in(top) == "1: the certificate has no 'requirement:' line"
+  expect mistake_in("{top}school: Away\n") == "4: the certificate already has a 'school:' line"
+  expect mistake_in("{top}within: 5 years\n") == "4: 'within:' has to follow a 'requirement:' line"
+  expect mistake_in("{top}Core\n") == "4: expected a line of the form 'label: value'"
+  expect mistake_in("{top}{core}witin: 5 years\n").starts_with("7: 'witin' isn't one of these")
+  expect mistake_in("{top}{core}within: 5\n")
+    == "7: expected an age such as '5 years' or '18 months', but found '5'"
+  expect mistake_in("{top}{core}credits: 4\n")
+    == "7: this requirement already has a 'credits:' line"
+  expect mistake_in("{top}{core}courses: B,, C\n") == "7: a course in this list is blank"
+  expect mistake_in("{top}{core}{core}") == "7: another requirement has this name"
+  expect mistake_in("{top}requirement:\n") == "4: the requirement's name is blank"
+  expect mistake_in("{top}requirement: Core\ncredits: 3\n")
+    == "4: this requirement has no 'courses:' line"
+  expect mistake_in("{top}equivalent: A = B\n{core}")
+    == "4: expected two or more courses, with commas between"
+}
