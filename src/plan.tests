@@ -1,0 +1,53 @@
+import ./cases { case_of }
+
+const core = "requirement: Core\ncredits: 9\ncourses: A, B, C\n"
+
+fn counts(completed: Str, limit: Str, as_of: Str) -> Bool {
+  best_plan(case_of(["A,{completed},3,Home"], "{core}within: {limit}", as_of)).allocation == [0]
+}
+
+test "a course counts from the day that it's completed to the day that its time runs out" {
+  expect not counts("2022-01-06", "5 years", "2022-01-05")
+  expect counts("2022-01-06", "5 years", each("2022-01-06", "2027-01-06"))
+  expect not counts("2022-01-06", "5 years", each("2027-01-07", "9999-12-31"))
+}
+
+test "time runs out at the end of a month that's too short for the day" {
+  expect counts("2024-02-29", "1 year", "2025-02-28")
+  expect not counts("2024-02-29", "1 year", "2025-03-01")
+  expect not counts("2025-08-31", "1 month", "2025-10-01")
+}
+
+test "a limit may reach past the calendar's end" {
+  expect counts("9998-01-01", "5 years", "9999-12-31")
+}
+
+test "a course that's too old for one requirement can fill another" {
+  rules = "{core}within: 5 years\nrequirement: Other\ncredits: 2\ncourses: A"
+  expect best_plan(case_of(["A,1990-01-01,3,Home"], rules))
+    == Plan { allocation: [1], lacking: [900, 0], transferred: 0 }
+}
+
+test "a repeated course counts once, even across requirements" {
+  rows = ["A,2020-01-01,3,Home", "a,2021-01-01,4,Home"]
+  rules = "{core}requirement: Other\ncredits: 3\ncourses: A"
+  expect best_plan(case_of(rows, rules)).allocation == [none, 0]
+}
+
+test "an equivalent stands in for a listed course, and an expired one doesn't block it" {
+  rows = ["A,2001-01-01,4,Home", "X,2026-01-01,3,Home", "Y,2026-01-01,2,Home"]
+  rules = "equivalent: A, X, Y\n{core}within: 5 years"
+  expect best_plan(case_of(rows, rules)).allocation == [none, 0, none]
+}
+
+test "only other schools use the cap, which can be used in full" {
+  rows = ["A,2020-01-01,3, HOME", "B,2020-01-01,3,Away", "C,2020-01-01,4,Away"]
+  expect best_plan(case_of(rows, core))
+    == Plan { allocation: [0, none, 0], lacking: [200], transferred: 400 }
+}
+
+test "a transfer uses all of its credits from the cap" {
+  rules = "requirement: Core\ncredits: 1\ncourses: A"
+  expect best_plan(case_of(["A,2020-01-01,4,Away"], rules)).transferred == 400
+  expect best_plan(case_of(["A,2020-01-01,4.01,Away"], rules)).allocation == [none]
+}
