@@ -46,6 +46,15 @@ pub fn Problem.places(self, courses: [Candidate], course: Size) -> List<Size> {
   places
 }
 
+pub fn Problem.open_courses(self) -> List<Size> {
+  var open = List<Size>()
+  for course, is_open in @is_open {
+    if is_open { open.push(course) }
+  }
+
+  open
+}
+
 pub fn Problem.after_skipping(self, course: Size) -> Problem {
   var next = copy self
   next.is_open[course] = false

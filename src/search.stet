@@ -41,10 +41,6 @@ fn Search.improve(edit self, courses: [Candidate], given: Problem) -> Allocation
 // The largest courses are the hardest to fit, so they're decided first, and of those, the one with
 // the fewest places to go.
 fn next_course(courses: [Candidate], problem: Problem) -> Size? {
-  var open = List<Size>()
-  for course, is_open in problem.is_open {
-    if is_open { open.push(course) }
-  }
-
-  open.min_by(course => (-courses[course].credits, problem.places(courses, course).size))
+  problem.open_courses()
+    .min_by(course => (-courses[course].credits, problem.places(courses, course).size))
 }
