@@ -55,20 +55,12 @@ pub fn Problem.open_courses(self) -> List<Size> {
   open
 }
 
-pub fn Problem.after_skipping(self, course: Size) -> Problem {
+// What's left once the course is placed in a requirement, or skipped if the choice is none.
+pub fn Problem.after(self, courses: [Candidate], course: Size, choice: Int?) -> Problem {
   var next = copy self
   next.is_open[course] = false
-  next
-}
-
-pub fn Problem.after_placing(
-  self,
-  courses: [Candidate],
-  course: Size,
-  requirement: Size,
-) -> Problem {
+  requirement = choice else return next
   placed = courses[course]
-  var next = copy self
   for at, other in courses {
     if other.group == placed.group { next.is_open[at] = false }
   }

@@ -57,3 +57,23 @@ pub fn Sample.fewest(self, start: [Int?] = []) -> Int {
 
   fewest
 }
+
+// Gives the same answer for larger samples, by keeping every outcome that the groups so far allow.
+pub fn Sample.fewest_by_outcomes(self) -> Int {
+  var outcomes = Set.of([(@needs.map(need => Int(need)), 0)])
+  for _, equivalents in @courses.group_by(course => course.group) {
+    for (lacking, transferred) in outcomes.keys() {
+      for course in equivalents {
+        total = transferred + if course.is_transfer { course.credits } else { 0 }
+        for requirement, fits in course.fits {
+          if not fits or total > @cap { continue }
+          var less = copy lacking
+          less[requirement] = max(less[requirement] - course.credits, 0)
+          outcomes.add((less, total))
+        }
+      }
+    }
+  }
+
+  outcomes.map(((lacking, _)) => lacking.sum()).min() else panic("placing nothing is an outcome")
+}

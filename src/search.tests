@@ -39,3 +39,13 @@ test "no allocation leaves fewer credits" (seed: u64) {
   expect found.size == sample.courses.size
   expect sample.score(found) == sample.fewest()
 }
+
+// The first guess is nearly always best in a small sample. These are large enough to need branches.
+test "no allocation leaves fewer credits in larger samples" {
+  set_time_limit(120s)
+  for seed in 0..200 {
+    sample = random_sample(u64(seed), 11, 4)
+    found = best_allocation(sample.courses, sample.needs, sample.cap)
+    expect sample.score(found) == sample.fewest_by_outcomes()
+  }
+}
