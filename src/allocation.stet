@@ -81,3 +81,13 @@ pub fn Problem.without_useless(self, courses: [Candidate]) -> Problem {
 }
 
 pub fn nothing_placed(courses: [Candidate]) -> Allocation { List<Int?>.filled(courses.size, none) }
+
+// The credits of the courses that an allocation places in a requirement.
+pub fn assigned(courses: [Candidate], allocation: [Int?], requirement: Size) -> Int {
+  var total = 0
+  for at, course in courses {
+    if allocation[at] == requirement { total += course.credits }
+  }
+
+  total
+}

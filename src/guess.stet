@@ -14,11 +14,6 @@ pub fn from_shares(courses: [Candidate], problem: Problem, shares: [List<F64>]) 
   }
 
   placements.sort_by(placement => -shares[placement.course][placement.requirement])
-  first = place_in_order(courses, problem, placements).allocation
-
-  // Placing the same courses again, largest first, leaves out any that a requirement can spare.
-  placements.retain(placement => first[placement.course] == placement.requirement)
-  placements.sort_by(placement => -courses[placement.course].credits)
   place_in_order(courses, problem, placements)
 }
 

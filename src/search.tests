@@ -1,4 +1,5 @@
-import ./model { random_sample }
+import random
+import ./model { Sample, random_sample }
 
 fn home(group: Size, credits: Size, fits: [Bool]) -> Candidate {
   Candidate { credits, is_transfer: false, group, fits: copy fits }
@@ -48,4 +49,37 @@ test "no allocation leaves fewer credits in larger samples" {
     found = best_allocation(sample.courses, sample.needs, sample.cap)
     expect sample.score(found) == sample.fewest_by_outcomes()
   }
+}
+
+test "a course that a larger one makes needless is left out" {
+  courses = [transfer(0, 100, [true]), home(1, 400, [true])]
+  expect without_spares(courses, [400], [0, 0]) == [none, 0]
+}
+
+// The floor for these is too low, so only branching shows what's best.
+fn knot() -> Sample {
+  courses: List<Candidate> = [
+    home(0, 200, [true, false, false]),
+    home(1, 300, [true, true, false]),
+    home(2, 400, [true, false, true]),
+    home(3, 300, [true, false, false]),
+    transfer(4, 267, [false, false, true]),
+    home(0, 200, [true, true, false]),
+    transfer(3, 267, [true, true, false]),
+    home(3, 300, [false, false, true]),
+    home(8, 300, [true, true, false]),
+  ]
+  Sample { courses, needs: [500, 1000, 400], cap: 500 }
+}
+
+test "a small knot among many easy courses doesn't stall the search" {
+  var sample = knot(), rng = random.new(1)
+  sample.needs.grow_by(8, 900)
+  for edit course in sample.courses { course.fits.grow_by(8, false) }
+  for _ in 0..40 {
+    fits = List.filled_by(11, requirement => requirement >= 3 and rng.below(2) == 0)
+    sample.courses.push(home(sample.courses.size, 300 + 100 * rng.below(3), fits))
+  }
+
+  expect sample.score(best_allocation(sample.courses, sample.needs, sample.cap)) == knot().fewest()
 }
