@@ -19,4 +19,13 @@
 4. Transfer credit stays within its cap.
 5. The credits remaining are just what the allocation leaves unmet.
 6. Every unused course has a reason, and the reason is true.
-7. A mistake in a file is refused with its line, and never guessed at.
+7. A line that can't be understood is refused by its number, and never skipped or guessed at.
+
+## Other rules
+- Two rows with the same code are the same course, so only one of them counts.
+- A course that's dated after the adviser's date doesn't count.
+- If a time limit ends in a month that's too short for the day, it ends on that month's last day.
+- A course that's too old for one requirement can still fill another.
+- Of several best allocations, the same files always give the same one, and no requirement in it has
+  a course that it could spare. There's no preference for home courses or recent ones.
+- Two requirements can't have the same name.
