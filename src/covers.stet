@@ -1,4 +1,5 @@
 // A knapsack: the cheapest ways to cover a need with whole courses, when each course has a price.
+part proofs/covers
 
 pub data Offer { credits: Size, price: Size }
 
@@ -11,10 +12,57 @@ type Step { offer: Size, previous: Size? }
 // The list only keeps covers that no other beats, and runs from the dearest to the cheapest.
 pub type Covers { pub readonly list: List<Cover>, steps: List<Step> = [] }
 
+pub spec fn picked_credits(offers: [Offer], picks: [Bool]) -> Int {
+  range_list(0, offers.size).sum(at => if picks.get(at) == true { offers[at].credits } else { 0 })
+}
+
+pub spec fn picked_price(offers: [Offer], picks: [Bool]) -> Int {
+  range_list(0, offers.size).sum(at => if picks.get(at) == true { offers[at].price } else { 0 })
+}
+
+// Whether some cover leaves no more than this shortfall, for no more than this price.
+pub spec fn achieves(list: [Cover], shortfall: Int, price: Int) -> Bool {
+  any cover in list {
+    cover.shortfall <= max(shortfall, 0) and cover.price <= price
+  }
+}
+
+// Whether the list does as well as every way to pick from the offers.
+pub spec fn is_unbeaten(list: [Cover], offers: [Offer], need: Int) -> Bool {
+  every picks: List<Bool> {
+    achieves(list, need - picked_credits(offers, picks), picked_price(offers, picks))
+  }
+}
+
+spec fn rivals_all(list: [Cover], others: [Cover]) -> Bool {
+  every other in others { achieves(list, other.shortfall, other.price) }
+}
+
+spec fn is_extension(longer: [Cover], list: [Cover], offer: Offer) -> Bool {
+  longer.size == list.size and every at in 0..list.size {
+    longer[at].shortfall == max(list[at].shortfall - offer.credits, 0)
+      and longer[at].price == list[at].price + offer.price
+  }
+}
+
 pub fn Covers.new(offers: [Offer], need: Size) -> Covers {
+  claim is_unbeaten(result.list, offers, need)
+
   var list: List<Cover> = [Cover { shortfall: need, price: 0 }], steps = List<Step>()
   for at, offer in offers {
-    if offer.credits > 0 { list = merged(list, extended(list, offer, at, edit steps)) }
+    invariant is_unbeaten(list, offers[..at], need)
+
+    if offer.credits == 0 {
+      proof passing_over(list, offers[..at], offer, need)
+      prove offers[..at + 1] == offers[..at] + [offer]
+      continue
+    }
+
+    longer = extended(list, offer, at, edit steps)
+    next = merged(list, longer)
+    proof one_more_offer(list, longer, next, offers[..at], offer, need)
+    prove offers[..at + 1] == offers[..at] + [offer]
+    list = next
   }
 
   Covers { list, steps }
@@ -32,6 +80,8 @@ pub fn Covers.offers_in(self, cover: Cover) -> List<Size> {
 }
 
 fn extended(list: [Cover], offer: Offer, at: Size, edit steps: List<Step>) -> List<Cover> {
+  claim is_extension(result, list, offer)
+
   var longer = List<Cover>()
   longer.reserve(list.size)
   for cover in list {
@@ -48,9 +98,15 @@ fn extended(list: [Cover], offer: Offer, at: Size, edit steps: List<Step>) -> Li
 }
 
 fn merged(first: [Cover], second: [Cover]) -> List<Cover> {
+  claim rivals_all(result, first), rivals_all(result, second)
+
   var kept = List<Cover>(), i = 0, j = 0
   kept.reserve(first.size + second.size)
   while i < first.size or j < second.size {
+    invariant 0 <= i <= first.size, 0 <= j <= second.size
+    invariant every k in 0..i { achieves(kept, first[k].shortfall, first[k].price) }
+    invariant every k in 0..j { achieves(kept, second[k].shortfall, second[k].price) }
+
     if j == second.size or (i < first.size and first[i].shortfall <= second[j].shortfall) {
       keep(edit kept, first[i])
       i += 1
@@ -65,6 +121,13 @@ fn merged(first: [Cover], second: [Cover]) -> List<Cover> {
 
 // Covers arrive in order of their shortfalls, so only the last one needs comparing.
 fn keep(edit kept: List<Cover>, cover: Cover) {
+  claim achieves(kept, cover.shortfall, cover.price)
+  claim every shortfall: Size {
+    every price: Size {
+      if achieves(old kept, shortfall, price) { achieves(kept, shortfall, price) }
+    }
+  }
+
   if kept.last() is some(last) {
     if last.is_as_good_as(cover) { return }
     if cover.is_as_good_as(last) { kept.truncate(kept.size - 1) }

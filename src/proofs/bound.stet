@@ -1,0 +1,286 @@
+part of bound
+
+// What an allocation costs the first `count` requirements, for credits lacking and for courses.
+spec fn cost_up_to(
+  courses: [Candidate],
+  problem: Problem,
+  prices: Prices,
+  rival: [Int?],
+  count: Int,
+) -> Int {
+  range_list(0, count).sum(at => cost_for(courses, problem, prices, rival, at))
+}
+
+spec fn cost_for(
+  courses: [Candidate],
+  problem: Problem,
+  prices: Prices,
+  rival: [Int?],
+  at: Int,
+) -> Int {
+  max((problem.needs.get(at) else 0) - credits_in(courses, rival, at), 0) * lack_price
+    + prices.spent_by(courses, rival, at)
+}
+
+proof fn one_more_cost(
+  courses: [Candidate],
+  problem: Problem,
+  prices: Prices,
+  rival: [Int?],
+  count: Size,
+) {
+  claim cost_up_to(courses, problem, prices, rival, count + 1)
+    == cost_up_to(courses, problem, prices, rival, count)
+      + cost_for(courses, problem, prices, rival, count)
+}
+
+// The courses that an allocation gives a requirement are one way to pick from its offers.
+proof fn requirement_picks(
+  courses: [Candidate],
+  problem: Problem,
+  prices: Prices,
+  rival: Allocation,
+  requirement: Size,
+  offers: [Offer],
+  list: [Cover],
+) {
+  require problem.allows(courses, rival),
+    requirement < problem.needs.size,
+    offers.size == courses.size
+  require every at in 0..courses.size {
+    offers[at].price == prices.of(courses, at)
+      and offers[at].credits
+        == if problem.has_place(courses, at, requirement) { courses[at].credits } else { 0 }
+  }
+
+  require covers.is_unbeaten(list, offers, problem.needs[requirement])
+  claim achieves(
+    list,
+    problem.needs[requirement] - credits_in(courses, rival, requirement),
+    prices.spent_by(courses, rival, requirement),
+  )
+
+  picks = rival.map(place => place == requirement)
+  prove every at in 0..courses.size { (picks.get(at) == true) == is_in(rival, at, requirement) }
+  prove covers.picked_price(offers, picks) == prices.spent_by(courses, rival, requirement)
+  prove covers.picked_credits(offers, picks) >= 0
+  prove every at in 0..courses.size {
+    if is_in(rival, at, requirement) and problem.needs[requirement] > 0 {
+      offers[at].credits == courses[at].credits
+    }
+  } by {
+    allocation.leaving_out(courses, problem, rival, rival.with_item_at(at, none), at, requirement)
+  }
+
+  prove if problem.needs[requirement] > 0 {
+    covers.picked_credits(offers, picks) == credits_in(courses, rival, requirement)
+  }
+}
+
+// The courses that an allocation leaves out cover the excess, since the rest fit under the cap.
+proof fn excess_picks(
+  courses: [Candidate],
+  problem: Problem,
+  prices: Prices,
+  rival: Allocation,
+  offers: [Offer],
+  excess: Int,
+  list: [Cover],
+) {
+  require problem.allows(courses, rival), prices.are_for(courses), offers.size == courses.size
+  require every at in 0..courses.size {
+    offers[at].price == prices.transfers[at]
+      and offers[at].credits
+        == if problem.is_open[at] and courses[at].is_transfer { courses[at].credits } else { 0 }
+  }
+
+  require excess == max(offers.sum(offer => offer.credits) - problem.cap, 0)
+  require covers.is_unbeaten(list, offers, excess)
+  claim achieves(list, 0, prices.unspent(rival))
+
+  picks = rival.map(place => place is none)
+  prove every at in 0..courses.size { (picks.get(at) == true) == not is_used(rival, at) }
+  prove covers.picked_price(offers, picks) == prices.unspent(rival)
+  prove covers.picked_credits(offers, picks) >= 0
+  prove offers.sum(offer => offer.credits)
+    == range_list(0, offers.size).sum(at => offers[at].credits)
+  prove covers.picked_credits(offers, picks) + allocation.transferred(courses, rival)
+    == range_list(0, offers.size).sum(at => offers[at].credits)
+}
+
+// The group prices of the used courses among the first `count`.
+spec fn spent_on_groups(courses: [Candidate], groups: [Size], rival: [Int?], count: Int) -> Int {
+  range_list(0, count).sum(at => group_price(courses, groups, rival, at))
+}
+
+spec fn group_price(courses: [Candidate], groups: [Size], rival: [Int?], at: Int) -> Int {
+  course = courses.get(at) else return 0
+  if is_used(rival, at) { groups.get(course.group) else 0 } else { 0 }
+}
+
+// No group is paid for twice. The induction makes the last course's group free for the others.
+proof fn groups_are_paid_once(
+  courses: [Candidate],
+  problem: Problem,
+  groups: [Size],
+  rival: [Int?],
+  count: Int,
+) {
+  require problem.allows(courses, rival), groups.size == courses.size, 0 <= count <= courses.size
+  decreases count
+  claim spent_on_groups(courses, groups, rival, count) <= groups.sum()
+
+  if count > 0 {
+    last = count - 1
+    prove spent_on_groups(courses, groups, rival, count)
+      == spent_on_groups(courses, groups, rival, last) + group_price(courses, groups, rival, last)
+    if is_used(rival, last) {
+      others = groups.with_item_at(courses[last].group, 0)
+      groups_are_paid_once(courses, problem, others, rival, last)
+      prove every at in 0..last {
+        group_price(courses, others, rival, at) == group_price(courses, groups, rival, at)
+      }
+
+      prove spent_on_groups(courses, others, rival, last)
+        == spent_on_groups(courses, groups, rival, last)
+    } else {
+      groups_are_paid_once(courses, problem, groups, rival, last)
+    }
+  }
+}
+
+proof fn paid_by_one(rival: [Int?], at: Int, price: Int, count: Int) {
+  require count >= 0
+  decreases count
+  claim range_list(0, count).sum(place => if is_in(rival, at, place) { price } else { 0 })
+    == if 0 <= at < rival.size and rival[at] is some(place) and 0 <= place < count {
+      price
+    } else {
+      0
+    }
+
+  if count > 0 { paid_by_one(rival, at, price, count - 1) }
+}
+
+// Each used course is paid for by just one requirement.
+proof fn total_spent(courses: [Candidate], problem: Problem, prices: Prices, rival: [Int?]) {
+  require problem.allows(courses, rival)
+  claim range_list(0, problem.needs.size).sum(place => prices.spent_by(courses, rival, place))
+    == range_list(0, courses.size)
+      .sum(at => if is_used(rival, at) { prices.of(courses, at) } else { 0 })
+
+  prove every at in range_list(0, courses.size) {
+    (if is_used(rival, at) { prices.of(courses, at) } else { 0 })
+      == range_list(0, problem.needs.size)
+        .sum(place => if is_in(rival, at, place) { prices.of(courses, at) } else { 0 })
+  } by {
+    paid_by_one(rival, at, prices.of(courses, at), problem.needs.size)
+  }
+
+  sum_by_rows_or_columns(
+    range_list(0, problem.needs.size),
+    range_list(0, courses.size),
+    (place, at) => if is_in(rival, at, place) { prices.of(courses, at) } else { 0 },
+    place => prices.spent_by(courses, rival, place),
+    at => if is_used(rival, at) { prices.of(courses, at) } else { 0 },
+  )
+}
+
+proof fn total_cost(courses: [Candidate], problem: Problem, prices: Prices, rival: [Int?]) {
+  require problem.allows(courses, rival), prices.are_for(courses)
+  claim cost_up_to(courses, problem, prices, rival, problem.needs.size)
+    <= problem.remaining(courses, rival) * lack_price
+      + prices.groups.sum()
+      + prices.transfers.sum()
+      - prices.unspent(rival)
+
+  total_spent(courses, problem, prices, rival)
+  groups_are_paid_once(courses, problem, prices.groups, rival, courses.size)
+  prove cost_up_to(courses, problem, prices, rival, problem.needs.size)
+    == problem.remaining(courses, rival) * lack_price
+      + range_list(0, problem.needs.size).sum(place => prices.spent_by(courses, rival, place))
+  prove prices.transfers.sum() == range_list(0, courses.size).sum(at => prices.transfers[at])
+  prove range_list(0, courses.size)
+        .sum(at => if is_used(rival, at) { prices.of(courses, at) } else { 0 })
+      + prices.unspent(rival)
+    == spent_on_groups(courses, prices.groups, rival, courses.size)
+      + range_list(0, courses.size).sum(at => prices.transfers[at])
+}
+
+spec fn is_multiple(amount: Int, step: Int) -> Bool {
+  if step == 0 { amount == 0 } else { amount % step == 0 }
+}
+
+spec fn divides_all(courses: [Candidate], problem: Problem, step: Int) -> Bool {
+  step > 0
+    and problem.is_about(courses)
+    and every need in problem.needs { need % step == 0 }
+    and every at in 0..courses.size {
+      if problem.is_open[at] { courses[at].credits % step == 0 }
+    }
+}
+
+proof fn multiple_of_multiple(amount: Int, large: Int, small: Int) {
+  require amount >= 0, large >= 0, small >= 0, is_multiple(amount, large), is_multiple(large, small)
+  claim is_multiple(amount, small)
+
+  if large > 0 {
+    prove amount == (amount / large) * (large / small) * small
+    product_is_multiple((amount / large) * (large / small), small)
+  }
+}
+
+proof fn product_is_multiple(count: Int, step: Int) {
+  require step > 0
+  claim (count * step) % step == 0
+
+  index_splits(max(count, -count), 0, step)
+  cases count >= 0
+}
+
+proof fn exact_quotient(amount: Int, step: Int) {
+  require step > 0, amount % step == 0
+  claim amount == step * (amount / step)
+}
+
+proof fn sum_is_multiple(amounts: [Int], step: Int) {
+  require step > 0, every amount in amounts { amount % step == 0 }
+  claim amounts.sum() % step == 0
+
+  prove every amount in amounts { amount == step * (amount / step) } by {
+    exact_quotient(amount, step)
+  }
+
+  sum_scaled(amounts, step, amount => amount / step, amount => amount)
+  product_is_multiple(amounts.sum(amount => amount / step), step)
+}
+
+proof fn shortfall_is_multiple(need: Int, credits: Int, step: Int) {
+  require step > 0, need % step == 0, credits % step == 0
+  claim max(need - credits, 0) % step == 0
+
+  product_is_multiple(need / step - credits / step, step)
+}
+
+proof fn remaining_is_multiple(courses: [Candidate], problem: Problem, rival: [Int?], step: Int) {
+  require problem.allows(courses, rival), divides_all(courses, problem, step)
+  claim problem.remaining(courses, rival) % step == 0
+
+  prove every place in 0..problem.needs.size {
+    max(problem.needs[place] - credits_in(courses, rival, place), 0) % step == 0
+  } by {
+    credits = range_list(0, courses.size)
+      .map(at => if is_in(rival, at, place) { Int(courses[at].credits) } else { 0 })
+    sum_is_multiple(credits, step)
+    shortfall_is_multiple(problem.needs[place], credits_in(courses, rival, place), step)
+  }
+
+  shortfalls = range_list(0, problem.needs.size)
+    .map(at => max(problem.needs[at] - credits_in(courses, rival, at), 0))
+  sum_is_multiple(shortfalls, step)
+}
+
+proof fn rounding_up(least: Int, multiple: Int, step: Int) {
+  require step > 0, multiple % step == 0, least <= multiple
+  claim least.ceil_div(step) * step <= multiple
+}
