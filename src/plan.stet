@@ -1,6 +1,6 @@
 // Applies a certificate's rules to a student's courses, on the adviser's date.
 import time { Date }
-import ./allocation { Allocation, Candidate }
+import ./allocation { Allocation, Candidate, Problem }
 import ./certificate { Certificate, Requirement }
 import ./search
 import ./transcript { Course }
@@ -16,7 +16,9 @@ pub data Plan {
 
 pub fn best_plan(case: Case) -> Plan {
   needs = case.certificate.requirements.map(requirement => Size(requirement.credits.units))
-  allocation = search.best_allocation(case.candidates(), needs, case.certificate.transfer_cap.units)
+  candidates = case.candidates()
+  problem = Problem.new(candidates, needs, case.certificate.transfer_cap.units)
+  allocation = search.best_allocation(candidates, problem)
   var lacking = copy needs, transferred = 0
   for at, course in case.courses {
     requirement = allocation[at] else continue

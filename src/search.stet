@@ -1,6 +1,9 @@
 // Finds the allocation that leaves the fewest credits, by branch and bound. It decides one course
 // at a time, and gives up on a branch once its floor shows that it can't beat the best so far.
-import ./allocation { Allocation, Candidate, Problem, assigned, nothing_placed }
+import ./allocation {
+  Allocation, Candidate, Problem, assigned, branch_is_settled, branches_cover, choice_then_rest,
+  leaving_out, nothing_placed, placing_nothing,
+}
 import ./bound
 import ./guess
 import ./relaxation
@@ -16,18 +19,41 @@ type Search {
   branchings: Int = 0,
 }
 
-pub fn best_allocation(courses: [Candidate], needs: [Size], cap: Size) -> Allocation {
-  var search = Search { fewest: needs.sum(), decisive_counts: List.filled(courses.size, 0) }
-  found = search.improve(courses, Problem.new(courses, needs, cap)) else nothing_placed(courses)
-  without_spares(courses, needs, found)
+pub fn best_allocation(courses: [Candidate], problem: Problem) -> Allocation {
+  proved require problem.is_about(courses)
+  claim problem.allows(courses, result)
+  claim problem.cannot_beat(courses, problem.remaining(courses, result))
+
+  unplaced = nothing_placed(courses)
+  proof placing_nothing(courses, problem, unplaced)
+  var search = Search { fewest: problem.needs.sum(), decisive_counts: List.filled(courses.size, 0) }
+  found = search.improve(courses, problem) else unplaced
+  without_spares(courses, problem, found)
 }
 
 // Leaves out each course whose requirement is met without it, so that it uses none of the cap.
-fn without_spares(courses: [Candidate], needs: [Size], allocation: Allocation) -> Allocation {
+fn without_spares(courses: [Candidate], problem: Problem, allocation: Allocation) -> Allocation {
+  proved require problem.allows(courses, allocation)
+  claim problem.allows(courses, result)
+  claim problem.remaining(courses, result) == problem.remaining(courses, allocation)
+
   var kept = copy allocation
   for course, place in allocation {
+    invariant problem.allows(courses, kept),
+      every at in course..courses.size { kept[at] == allocation[at] }
+    invariant problem.remaining(courses, kept) == problem.remaining(courses, allocation)
+
     requirement = place else continue
-    if assigned(courses, kept, requirement) - courses[course].credits >= needs[requirement] {
+    if assigned(courses, kept, requirement) - courses[course].credits
+        >= problem.needs[requirement] {
+      proof leaving_out(
+        courses,
+        problem,
+        kept,
+        kept.with_item_at(course, none),
+        course,
+        requirement,
+      )
       kept[course] = none
     }
   }
@@ -37,18 +63,28 @@ fn without_spares(courses: [Candidate], needs: [Size], allocation: Allocation) -
 
 // Returns the problem's best allocation if that beats `fewest`, which it then lowers.
 fn Search.improve(edit self, courses: [Candidate], given: Problem) -> Allocation? {
+  proved require given.is_about(courses), are_settled(courses, @settled, @fewest)
+  claim are_settled(courses, @settled, @fewest), given.cannot_beat(courses, @fewest)
+  claim @fewest <= old @fewest, reaches(courses, given, result, old @fewest, @fewest)
+
+  spec start = @fewest
   problem = given.without_useless(courses)
   if @settled.has(problem) { return none }
 
   advice = relaxation.advise(courses, problem)
   rounded = guess.from_shares(courses, problem, advice.shares)
+  spec guessed = rounded.allocation
   var best: Allocation? = none
   if rounded.remaining < @fewest {
     @fewest = rounded.remaining
     best = rounded.allocation
   }
 
-  course = @next_course(courses, problem) else return best
+  course = @next_course(courses, problem) else {
+    proof nothing_is_open(courses, problem, guessed)
+    return best
+  }
+
   floor = bound.floor(courses, problem, advice.prices)
   if floor >= @fewest {
     @settled.add(problem)
@@ -57,13 +93,33 @@ fn Search.improve(edit self, courses: [Candidate], given: Problem) -> Allocation
 
   @branchings += 1
   branchings_before = @branchings
-  for choice in choices(courses, problem, course, advice.shares[course]) {
-    var found = @improve(courses, problem.after(courses, course, choice)) else continue
+  options = choices(courses, problem, course, advice.shares[course])
+  for tried, choice in options {
+    invariant are_settled(courses, @settled, @fewest)
+    invariant @fewest <= start, reaches(courses, problem, best, start, @fewest)
+    invariant every at in 0..tried {
+      problem.cannot_beat_by(courses, course, options[at], @fewest)
+    }
+
+    next = problem.after(courses, course, choice)
+    rest = @improve(courses, next)
+    proof branch_is_settled(courses, problem, course, choice, next, @fewest)
+    var found = rest else continue
+    proof choice_then_rest(
+      courses,
+      problem,
+      course,
+      choice,
+      next,
+      found,
+      found.with_item_at(course, choice),
+    )
     found[course] = choice
     best = found
     if floor >= @fewest { return best }
   }
 
+  proof branches_cover(courses, problem, course, @fewest)
   if @branchings == branchings_before { @decisive_counts[course] += 1 }
   @settled.add(problem)
   best
@@ -72,6 +128,11 @@ fn Search.improve(edit self, courses: [Candidate], given: Problem) -> Allocation
 // Decisive courses go first, or a small knot that the floor can't see would be untied again for
 // every arrangement of the other courses. Next come the hardest to fit: large, with few places.
 fn Search.next_course(self, courses: [Candidate], problem: Problem) -> Size? {
+  proved require problem.is_about(courses)
+  claim if result is none {
+    every is_open in problem.is_open { not is_open }
+  }
+
   problem.open_courses().min_by(
     course => (
       -@decisive_counts[course],
@@ -83,10 +144,45 @@ fn Search.next_course(self, courses: [Candidate], problem: Problem) -> Size? {
 
 // Each place for the course, and none for skipping it, with the most promising first.
 fn choices(courses: [Candidate], problem: Problem, course: Size, shares: [F64]) -> List<Int?> {
+  proved require problem.is_about(courses)
+  claim result.has(none)
+  claim every choice in result {
+    if choice is some(place) { problem.has_place(courses, course, place) }
+  }
+
+  claim every place in 0..problem.needs.size {
+    if problem.has_place(courses, course, place) { result.has(place) }
+  }
+
   var choices = List<Int?>()
   for requirement in problem.places(courses, course) { choices.push(requirement) }
   choices.push(none)
   skipped_share = 1.0 - shares.sum()
   choices.sort_by(choice => if choice is some(at) { -shares[at] } else { -skipped_share })
   choices
+}
+
+spec fn are_settled(courses: [Candidate], settled: Set<Problem>, fewest: Int) -> Bool {
+  every problem in settled { problem.cannot_beat(courses, fewest) }
+}
+
+// Whether `fewest` is what the best allocation leaves, or if there's none, is still at its start.
+spec fn reaches(
+  courses: [Candidate],
+  problem: Problem,
+  best: Allocation?,
+  start: Int,
+  fewest: Int,
+) -> Bool {
+  found = best else return fewest == start
+  problem.allows(courses, found) and problem.remaining(courses, found) == fewest
+}
+
+proof fn nothing_is_open(courses: [Candidate], problem: Problem, only: Allocation) {
+  require problem.allows(courses, only), every is_open in problem.is_open { not is_open }
+  claim problem.cannot_beat(courses, problem.remaining(courses, only))
+
+  prove every rival: Allocation {
+    if problem.allows(courses, rival) { rival == only }
+  }
 }
