@@ -1,6 +1,8 @@
 // Applies a certificate's rules to a student's courses, on the adviser's date.
+part proofs/plan
+
 import time { Date }
-import ./allocation { Allocation, Candidate, Problem }
+import ./allocation { Allocation, Candidate, Problem, assigned, is_in, is_used }
 import ./certificate { Certificate, Requirement }
 import ./search
 import ./transcript { Course }
@@ -14,19 +16,99 @@ pub data Plan {
   transferred: Int,
 }
 
+// The certificate's rules, as the claims state them. The program doesn't run these.
+pub spec fn Case.is_lawful(self, allocation: [Int?]) -> Bool {
+  allocation.size == @courses.size
+    and every at, place in allocation {
+      if place is some(requirement) {
+        0 <= requirement < @certificate.requirements.size
+          and @may_count(@certificate.requirements[requirement], @courses[at])
+      }
+    }
+    and every a in 0..@courses.size {
+      every b in 0..@courses.size {
+        if a != b and is_used(allocation, a) and is_used(allocation, b) {
+          @identity(@courses[a]) != @identity(@courses[b])
+        }
+      }
+    }
+    and @transfer_total(allocation) <= @certificate.transfer_cap.units
+}
+
+pub spec fn Case.may_count(self, requirement: Requirement, course: Course) -> Bool {
+  requirement.accepted.has(@identity(course))
+    and course.completed <= @as_of
+    and not has_expired(course, requirement, @as_of)
+}
+
+pub spec fn has_expired(course: Course, requirement: Requirement, day: Date) -> Bool {
+  limit = requirement.max_age_months else return false
+  months = (day.year - course.completed.year) * 12 + day.month - course.completed.month
+  months > limit or (months == limit and day.day > course.completed.day)
+}
+
+pub spec fn Case.transfer_total(self, allocation: [Int?]) -> Int {
+  range_list(0, @courses.size)
+    .sum(at => if is_used(allocation, at) and @courses[at].school.key != @certificate.school.key {
+      @courses[at].credits.units
+    } else {
+      0
+    })
+}
+
+pub spec fn Case.earned(self, allocation: [Int?], requirement: Int) -> Int {
+  range_list(0, @courses.size)
+    .sum(at => if is_in(allocation, at, requirement) { @courses[at].credits.units } else { 0 })
+}
+
+pub spec fn Case.unmet(self, allocation: [Int?], at: Int) -> Int {
+  requirement = @certificate.requirements.get(at) else return 0
+  max(requirement.credits.units - @earned(allocation, at), 0)
+}
+
+pub spec fn Case.remaining(self, allocation: [Int?]) -> Int {
+  range_list(0, @certificate.requirements.size).sum(at => @unmet(allocation, at))
+}
+
 pub fn best_plan(case: Case) -> Plan {
+  claim case.is_lawful(result.allocation)
+
+  // The totals are what the allocation comes to.
+  claim result.transferred == case.transfer_total(result.allocation)
+  claim result.lacking.size == case.certificate.requirements.size
+  claim every at, lacking in result.lacking { lacking == case.unmet(result.allocation, at) }
+
+  // The student is never told to study more than some lawful allocation would leave.
+  claim every rival: Allocation {
+    if case.is_lawful(rival) { result.lacking.sum() <= case.remaining(rival) }
+  }
+
   needs = case.certificate.requirements.map(requirement => Size(requirement.credits.units))
   candidates = case.candidates()
   problem = Problem.new(candidates, needs, case.certificate.transfer_cap.units)
   allocation = search.best_allocation(candidates, problem)
-  var lacking = copy needs, transferred = 0
-  for at, course in case.courses {
-    requirement = allocation[at] else continue
-    lacking[requirement] = max(lacking[requirement] - course.credits.units, 0)
-    if case.is_transfer(course) { transferred += course.credits.units }
+  lacking =
+    List<Size>.filled_by(needs.size, at => max(needs[at] - assigned(candidates, allocation, at), 0))
+  proof same_rules(case, candidates, problem, allocation)
+  prove lacking.sum() == problem.remaining(candidates, allocation)
+  prove every rival: Allocation {
+    if case.is_lawful(rival) { lacking.sum() <= case.remaining(rival) }
+  } by {
+    same_rules(case, candidates, problem, rival)
   }
 
-  Plan { allocation, lacking, transferred }
+  Plan { allocation, lacking, transferred: case.transferred(allocation) }
+}
+
+fn Case.transferred(self, allocation: [Int?]) -> Int {
+  claim result == @transfer_total(allocation)
+
+  var total = 0
+  for at, course in @courses {
+    if allocation[at] is not none and @is_transfer(course) { total += course.credits.units }
+  }
+
+  total
 }
 
 pub fn Case.is_transfer(self, course: Course) -> Bool {
@@ -43,20 +125,35 @@ pub fn Case.accepts(self, requirement: Requirement, course: Course) -> Bool {
 
 // If the course is too old for the requirement, returns the last day on which it counted.
 pub fn Case.expiry(self, requirement: Requirement, course: Course) -> Date? {
+  claim (result is not none) == has_expired(course, requirement, @as_of)
+  claim if result is some(last_day) {
+    every day: Date { has_expired(course, requirement, day) == (day > last_day) }
+  }
+
   // A last day past the year 9999 is none, and is later than any date that the adviser can give.
   last_day = try course.completed.plus_months(try requirement.max_age_months)
   if last_day < @as_of { last_day } else { none }
 }
 
 fn Case.can_fill(self, requirement: Requirement, course: Course) -> Bool {
+  claim result == @may_count(requirement, course)
+
   course.completed <= @as_of
     and @accepts(requirement, course)
     and @expiry(requirement, course) is none
 }
 
 fn Case.candidates(self) -> List<Candidate> {
+  claim result.size == @courses.size, are_candidates(self, result)
+
   var candidates = List<Candidate>(), groups = Map<Text, Size>()
   for at, course in @courses {
+    invariant candidates.size == at, are_candidates(self, candidates)
+    invariant every key, first in groups { first < at and @identity(@courses[first]) == key }
+    invariant every done in 0..at {
+      groups.get(@identity(@courses[done])) == candidates[done].group
+    }
+
     candidates.push(Candidate {
       credits: course.credits.units,
       is_transfer: @is_transfer(course),

@@ -1,0 +1,46 @@
+part of plan
+
+// Whether these stand for the case's first courses.
+spec fn are_candidates(case: Case, candidates: [Candidate]) -> Bool {
+  requirements = case.certificate.requirements
+  candidates.size <= case.courses.size
+    and every at, candidate in candidates {
+      candidate.credits == case.courses[at].credits.units
+        and candidate.is_transfer == (case.courses[at].school.key != case.certificate.school.key)
+        and candidate.group <= at
+        and candidate.fits.size == requirements.size
+        and every place, fits in candidate.fits {
+          fits == case.may_count(requirements[place], case.courses[at])
+        }
+    }
+    and every a in 0..candidates.size {
+      every b in 0..candidates.size {
+        (candidates[a].group == candidates[b].group)
+          == (case.identity(case.courses[a]) == case.identity(case.courses[b]))
+      }
+    }
+}
+
+// The problem in numbers allows the same allocations as the certificate, and scores them the same.
+proof fn same_rules(case: Case, candidates: [Candidate], problem: Problem, places: [Int?]) {
+  require candidates.size == case.courses.size, are_candidates(case, candidates)
+  require problem.is_about(candidates), every is_open in problem.is_open { is_open }
+  require problem.cap == case.certificate.transfer_cap.units
+  require problem.needs.size == case.certificate.requirements.size
+  require every at, need in problem.needs {
+    need == case.certificate.requirements[at].credits.units
+  }
+
+  claim if problem.allows(candidates, places) { case.is_lawful(places) }
+  claim if case.is_lawful(places) { problem.allows(candidates, places) }
+  claim every at in 0..problem.needs.size {
+    allocation.credits_in(candidates, places, at) == case.earned(places, at)
+  }
+
+  claim problem.remaining(candidates, places) == case.remaining(places)
+
+  prove allocation.transferred(candidates, places) == case.transfer_total(places)
+  prove every at in 0..problem.needs.size {
+    allocation.credits_in(candidates, places, at) == case.earned(places, at)
+  }
+}
