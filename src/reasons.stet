@@ -1,6 +1,7 @@
 // Works out why a plan leaves a course unused. Courses and requirements are known by position.
 import time { Date }
-import ./plan { Case, Plan }
+import ./allocation { is_used }
+import ./plan { Case, Plan, has_expired }
 import ./transcript { Course }
 
 pub type Reason =
@@ -12,13 +13,57 @@ pub type Reason =
   | already_met(requirements: List<Size>)
   | over_cap
 
+pub spec fn Reason.is_true(self, case: Case, plan: Plan, course: Course) -> Bool {
+  requirements = case.certificate.requirements
+  match self {
+    :not_yet_completed => course.completed > case.as_of
+    :not_accepted => every requirement in requirements { not case.accepts(requirement, course) }
+    :expired(at, last_day) => at < requirements.size
+      and case.accepts(requirements[at], course)
+      and last_day < case.as_of
+      and every day: Date {
+        has_expired(course, requirements[at], day) == (day > last_day)
+      }
+    :no_credits => course.credits == 0
+    :equivalent_counts(at) => at < case.courses.size
+      and is_used(plan.allocation, at)
+      and case.identity(case.courses[at]) == case.identity(course)
+    :already_met(met) => not met.is_empty()
+      and is_every_place(case, course, met)
+      and every at in met { plan.lacking.get(at) == 0 }
+    :over_cap => course.school.key != case.certificate.school.key
+      and plan.transferred + course.credits.units > case.certificate.transfer_cap.units
+  }
+}
+
+// Whether these are just the requirements that the course may count toward.
+pub spec fn is_every_place(case: Case, course: Course, places: [Size]) -> Bool {
+  every at, requirement in case.certificate.requirements {
+    places.has(at) == case.may_count(requirement, course)
+  }
+}
+
 // Gives each requirement that the course is too old for, and then what keeps it from the rest.
 // The plan has to be a best one, or there may be no reason.
 pub fn why_unused(case: Case, plan: Plan, course: Course) -> List<Reason> {
+  claim not result.is_empty(), every reason in result { reason.is_true(case, plan, course) }
+
   if course.completed > case.as_of { return [:not_yet_completed] }
 
   var reasons = List<Reason>(), could_fill = List<Size>()
   for at, requirement in case.certificate.requirements {
+    invariant every reason in reasons { reason.is_true(case, plan, course) }
+    invariant every place in could_fill { place < at }
+    invariant every done in 0..at {
+      could_fill.has(done) == case.may_count(case.certificate.requirements[done], course)
+    }
+
+    invariant if reasons.is_empty() and could_fill.is_empty() {
+      every done in 0..at {
+        not case.accepts(case.certificate.requirements[done], course)
+      }
+    }
+
     if not case.accepts(requirement, course) { continue }
     if case.expiry(requirement, course) is some(last_day) {
       reasons.push(:expired(at, last_day))
@@ -32,6 +77,9 @@ pub fn why_unused(case: Case, plan: Plan, course: Course) -> List<Reason> {
 }
 
 fn obstacle(case: Case, plan: Plan, course: Course, could_fill: [Size]) -> Reason {
+  proved require not could_fill.is_empty(), is_every_place(case, course, could_fill)
+  claim result.is_true(case, plan, course)
+
   if course.credits == 0 { return :no_credits }
   for at, other in case.courses {
     if plan.allocation[at] is not none and case.identity(other) == case.identity(course) {
