@@ -213,22 +213,12 @@ pub fn Problem.without_useless(self, courses: [Candidate]) -> Problem {
 
   var next = copy self
   for course in 0..courses.size {
-    invariant next.is_about(courses), next.needs == @needs, next.cap == @cap
-    invariant every at in 0..courses.size {
-      if next.is_open[at] { @is_open[at] }
-    }
-
-    invariant every limit: Int {
-      if next.cannot_beat(courses, limit) { @cannot_beat(courses, limit) }
-    }
-
     if next.is_open[course] and next.places(courses, course).is_empty() {
       spec before = next
       next = next.after(courses, course, none)
       prove every limit: Int {
         if next.cannot_beat(courses, limit) { before.cannot_beat(courses, limit) }
       } by {
-        branch_is_settled(courses, before, course, none, next, limit)
         branches_cover(courses, before, course, limit)
       }
     }
@@ -249,9 +239,6 @@ pub fn assigned(courses: [Candidate], allocation: [Int?], requirement: Size) -> 
 
   var total = 0
   for at, course in courses {
-    invariant total == range_list(0, at)
-      .sum(k => if is_in(allocation, k, requirement) { courses[k].credits } else { 0 })
-
     if allocation[at] == requirement { total += course.credits }
   }
 

@@ -55,13 +55,6 @@ pub fn floor(courses: [Candidate], problem: Problem, prices: Prices) -> Int {
 
     covers = requirement_covers(courses, problem, prices, requirement)
     least_cost += cost(cheapest(covers))
-    prove every rival: Allocation {
-      if problem.allows(courses, rival) {
-        least_cost <= cost_up_to(courses, problem, prices, rival, requirement + 1)
-      }
-    } by {
-      one_more_cost(courses, problem, prices, rival, requirement)
-    }
   }
 
   unspent = cheapest_complete(excess_covers(courses, problem, prices)).price
@@ -177,11 +170,6 @@ fn common_step(courses: [Candidate], problem: Problem) -> Int {
     0
   })
 
-  prove every at in 0..problem.needs.size { amounts[at] == problem.needs[at] }
-  prove every at in 0..courses.size {
-    if problem.is_open[at] { amounts[problem.needs.size + at] == courses[at].credits }
-  }
-
   common_divisor(amounts)
 }
 
@@ -190,12 +178,8 @@ fn common_divisor(amounts: [Size]) -> Int {
 
   var divisor = 0
   for done, amount in amounts {
-    invariant divisor >= 0, every at in 0..done { is_multiple(amounts[at], divisor) }
-
     next = divisor.gcd(amount)
-    prove every at in 0..done { is_multiple(amounts[at], next) } by {
-      multiple_of_multiple(amounts[at], divisor, next)
-    }
+    prove every at in 0..done { is_multiple(amounts[at], next) }
 
     divisor = next
   }

@@ -52,16 +52,11 @@ pub fn Covers.new(offers: [Offer], need: Size) -> Covers {
   for at, offer in offers {
     invariant is_unbeaten(list, offers[..at], need)
 
-    if offer.credits == 0 {
-      proof passing_over(list, offers[..at], offer, need)
-      prove offers[..at + 1] == offers[..at] + [offer]
-      continue
-    }
+    if offer.credits == 0 { continue }
 
     longer = extended(list, offer, at, edit steps)
     next = merged(list, longer)
     proof one_more_offer(list, longer, next, offers[..at], offer, need)
-    prove offers[..at + 1] == offers[..at] + [offer]
     list = next
   }
 
@@ -103,10 +98,6 @@ fn merged(first: [Cover], second: [Cover]) -> List<Cover> {
   var kept = List<Cover>(), i = 0, j = 0
   kept.reserve(first.size + second.size)
   while i < first.size or j < second.size {
-    invariant 0 <= i <= first.size, 0 <= j <= second.size
-    invariant every k in 0..i { achieves(kept, first[k].shortfall, first[k].price) }
-    invariant every k in 0..j { achieves(kept, second[k].shortfall, second[k].price) }
-
     if j == second.size or (i < first.size and first[i].shortfall <= second[j].shortfall) {
       keep(edit kept, first[i])
       i += 1

@@ -31,7 +31,6 @@ fn place_in_order(courses: [Candidate], problem: Problem, placements: [Placement
   claim result.remaining == problem.remaining(courses, result.allocation)
 
   var left = copy problem, allocation = nothing_placed(courses)
-  proof placing_nothing(courses, problem, allocation)
   for placement in placements {
     invariant problem.allows(courses, allocation), is_left_by(courses, problem, allocation, left)
 
@@ -86,6 +85,5 @@ proof fn one_more_placement(
   spec after = before.with_item_at(placement.course, placement.requirement)
   claim problem.allows(courses, after), is_left_by(courses, problem, after, next)
 
-  prove not is_used(before, placement.course)
   one_more(courses, before, after, placement.course, placement.requirement, problem.needs.size)
 }

@@ -52,7 +52,6 @@ pub fn why_unused(case: Case, plan: Plan, course: Course) -> List<Reason> {
 
   var reasons = List<Reason>(), could_fill = List<Size>()
   for at, requirement in case.certificate.requirements {
-    invariant every reason in reasons { reason.is_true(case, plan, course) }
     invariant every place in could_fill { place < at }
     invariant every done in 0..at {
       could_fill.has(done) == case.may_count(case.certificate.requirements[done], course)

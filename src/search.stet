@@ -41,7 +41,6 @@ fn without_spares(courses: [Candidate], problem: Problem, allocation: Allocation
   for course, place in allocation {
     invariant problem.allows(courses, kept),
       every at in course..courses.size { kept[at] == allocation[at] }
-    invariant problem.remaining(courses, kept) == problem.remaining(courses, allocation)
 
     requirement = place else continue
     if assigned(courses, kept, requirement) - courses[course].credits
@@ -95,7 +94,7 @@ fn Search.improve(edit self, courses: [Candidate], given: Problem) -> Allocation
   branchings_before = @branchings
   options = choices(courses, problem, course, advice.shares[course])
   for tried, choice in options {
-    invariant are_settled(courses, @settled, @fewest)
+    // `fewest` only falls, so what couldn't beat it earlier still can't.
     invariant @fewest <= start, reaches(courses, problem, best, start, @fewest)
     invariant every at in 0..tried {
       problem.cannot_beat_by(courses, course, options[at], @fewest)

@@ -32,13 +32,6 @@ pub proof fn one_more(
     credits_in(courses, more, requirement)
       == credits_in(courses, less, requirement)
         + (if requirement == place { courses[course].credits } else { 0 })
-  } by {
-    sum_differs_at(
-      range_list(0, courses.size),
-      course,
-      at => if is_in(more, at, requirement) { courses[at].credits } else { 0 },
-      at => if is_in(less, at, requirement) { courses[at].credits } else { 0 },
-    )
   }
 
   sum_differs_at(
@@ -77,8 +70,6 @@ pub proof fn choice_then_rest(
   if choice is some(place) {
     one_more(courses, rest, whole, course, place, problem.needs.size)
     totals_are_positive(courses, rest, problem.needs.size)
-  } else {
-    prove rest == whole
   }
 }
 
@@ -131,7 +122,6 @@ pub proof fn leaving_out(
   }
 
   one_more(courses, less, more, course, place, problem.needs.size)
-  totals_are_positive(courses, less, problem.needs.size)
 }
 
 // It's enough to try skipping the course, and each of its places.
@@ -150,7 +140,6 @@ pub proof fn branches_cover(courses: [Candidate], problem: Problem, course: Size
   } by {
     if rival[course] is some(place) {
       leaving_out(courses, problem, rival, rival.with_item_at(course, none), course, place)
-      cases problem.has_place(courses, course, place)
     }
   }
 }

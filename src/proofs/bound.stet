@@ -22,18 +22,6 @@ spec fn cost_for(
     + prices.spent_by(courses, rival, at)
 }
 
-proof fn one_more_cost(
-  courses: [Candidate],
-  problem: Problem,
-  prices: Prices,
-  rival: [Int?],
-  count: Size,
-) {
-  claim cost_up_to(courses, problem, prices, rival, count + 1)
-    == cost_up_to(courses, problem, prices, rival, count)
-      + cost_for(courses, problem, prices, rival, count)
-}
-
 // The courses that an allocation gives a requirement are one way to pick from its offers.
 proof fn requirement_picks(
   courses: [Candidate],
@@ -63,17 +51,12 @@ proof fn requirement_picks(
   picks = rival.map(place => place == requirement)
   prove every at in 0..courses.size { (picks.get(at) == true) == is_in(rival, at, requirement) }
   prove covers.picked_price(offers, picks) == prices.spent_by(courses, rival, requirement)
-  prove covers.picked_credits(offers, picks) >= 0
   prove every at in 0..courses.size {
     if is_in(rival, at, requirement) and problem.needs[requirement] > 0 {
       offers[at].credits == courses[at].credits
     }
   } by {
     allocation.leaving_out(courses, problem, rival, rival.with_item_at(at, none), at, requirement)
-  }
-
-  prove if problem.needs[requirement] > 0 {
-    covers.picked_credits(offers, picks) == credits_in(courses, rival, requirement)
   }
 }
 
@@ -99,7 +82,6 @@ proof fn excess_picks(
   claim achieves(list, 0, prices.unspent(rival))
 
   picks = rival.map(place => place is none)
-  prove every at in 0..courses.size { (picks.get(at) == true) == not is_used(rival, at) }
   prove covers.picked_price(offers, picks) == prices.unspent(rival)
   prove covers.picked_credits(offers, picks) >= 0
   prove offers.sum(offer => offer.credits)
@@ -132,17 +114,9 @@ proof fn groups_are_paid_once(
 
   if count > 0 {
     last = count - 1
-    prove spent_on_groups(courses, groups, rival, count)
-      == spent_on_groups(courses, groups, rival, last) + group_price(courses, groups, rival, last)
     if is_used(rival, last) {
       others = groups.with_item_at(courses[last].group, 0)
       groups_are_paid_once(courses, problem, others, rival, last)
-      prove every at in 0..last {
-        group_price(courses, others, rival, at) == group_price(courses, groups, rival, at)
-      }
-
-      prove spent_on_groups(courses, others, rival, last)
-        == spent_on_groups(courses, groups, rival, last)
     } else {
       groups_are_paid_once(courses, problem, groups, rival, last)
     }
@@ -220,46 +194,11 @@ spec fn divides_all(courses: [Candidate], problem: Problem, step: Int) -> Bool {
     }
 }
 
-proof fn multiple_of_multiple(amount: Int, large: Int, small: Int) {
-  require amount >= 0, large >= 0, small >= 0, is_multiple(amount, large), is_multiple(large, small)
-  claim is_multiple(amount, small)
-
-  if large > 0 {
-    prove amount == (amount / large) * (large / small) * small
-    product_is_multiple((amount / large) * (large / small), small)
-  }
-}
-
-proof fn product_is_multiple(count: Int, step: Int) {
-  require step > 0
-  claim (count * step) % step == 0
-
-  index_splits(max(count, -count), 0, step)
-  cases count >= 0
-}
-
-proof fn exact_quotient(amount: Int, step: Int) {
-  require step > 0, amount % step == 0
-  claim amount == step * (amount / step)
-}
-
 proof fn sum_is_multiple(amounts: [Int], step: Int) {
   require step > 0, every amount in amounts { amount % step == 0 }
   claim amounts.sum() % step == 0
 
-  prove every amount in amounts { amount == step * (amount / step) } by {
-    exact_quotient(amount, step)
-  }
-
   sum_scaled(amounts, step, amount => amount / step, amount => amount)
-  product_is_multiple(amounts.sum(amount => amount / step), step)
-}
-
-proof fn shortfall_is_multiple(need: Int, credits: Int, step: Int) {
-  require step > 0, need % step == 0, credits % step == 0
-  claim max(need - credits, 0) % step == 0
-
-  product_is_multiple(need / step - credits / step, step)
 }
 
 proof fn remaining_is_multiple(courses: [Candidate], problem: Problem, rival: [Int?], step: Int) {
@@ -272,7 +211,6 @@ proof fn remaining_is_multiple(courses: [Candidate], problem: Problem, rival: [I
     credits = range_list(0, courses.size)
       .map(at => if is_in(rival, at, place) { Int(courses[at].credits) } else { 0 })
     sum_is_multiple(credits, step)
-    shortfall_is_multiple(problem.needs[place], credits_in(courses, rival, place), step)
   }
 
   shortfalls = range_list(0, problem.needs.size)

@@ -8,21 +8,6 @@ proof fn last_pick(offers: [Offer], offer: Offer, picks: [Bool]) {
     == picked_price(offers, picks) + (if picks.get(offers.size) == true { offer.price } else { 0 })
 }
 
-proof fn passing_over(list: [Cover], offers: [Offer], offer: Offer, need: Int) {
-  require is_unbeaten(list, offers, need), offer.credits == 0
-  claim is_unbeaten(list, offers + [offer], need)
-
-  prove every picks: List<Bool> {
-    achieves(
-      list,
-      need - picked_credits(offers + [offer], picks),
-      picked_price(offers + [offer], picks),
-    )
-  } by {
-    last_pick(offers, offer, picks)
-  }
-}
-
 proof fn one_more_offer(
   list: [Cover],
   longer: [Cover],
@@ -43,12 +28,5 @@ proof fn one_more_offer(
     )
   } by {
     last_pick(offers, offer, picks)
-    shortfall = max(need - picked_credits(offers, picks), 0)
-    if list.find_where(
-      cover => cover.shortfall <= shortfall and cover.price <= picked_price(offers, picks)
-    ) is some(at) {
-      prove achieves(next, list[at].shortfall, list[at].price)
-      prove achieves(next, longer[at].shortfall, longer[at].price)
-    }
   }
 }

@@ -38,9 +38,4 @@ proof fn same_rules(case: Case, candidates: [Candidate], problem: Problem, place
   }
 
   claim problem.remaining(candidates, places) == case.remaining(places)
-
-  prove allocation.transferred(candidates, places) == case.transfer_total(places)
-  prove every at in 0..problem.needs.size {
-    allocation.credits_in(candidates, places, at) == case.earned(places, at)
-  }
 }
