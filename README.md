@@ -95,3 +95,30 @@ The search is exact, and always runs until it has the best allocation. On random
 courses fit many requirements, 40 courses took a few hundredths of a second, and 80 usually under
 half a second. At 200 it took up to half a minute, and at 400 often over a minute. The problem is
 NP-hard, so an unlucky case can take much longer than others of its size.
+
+## What's proved, and what's tested
+These are proved for all courses, rules and dates, of the plan that's worked out from them
+(`best_plan` in src/plan.stet, and `why_unused` in src/reasons.stet):
+
+- No allocation that follows the rules leaves fewer credits.
+- No course counts twice, and of several repeated or equivalent courses, at most one counts.
+- A course only counts toward a requirement that accepts it, and never if it has expired for that
+  requirement or is dated after the adviser's date.
+- Transfer credit stays within the cap.
+- The credits remaining and the transfer credits used are just what the allocation comes to.
+- Each reason that's given for an unused course is true.
+
+That every unused course has a reason is checked on every run, and so is arithmetic overflow. The
+program would stop rather than print a wrong report.
+
+These are only tested: reading the two files, which includes matching names and merging
+`equivalent:` lines; turning the plan into the report's text; that no requirement is given a course
+that it could spare; and that the search finishes, and how soon. The tests also compare the search
+with slow models, and test/audit.py checks the built program's reports on random files.
+
+## How it works
+src/search.stet decides one course at a time, by branch and bound. At each step, src/relaxation.stet
+solves a linear program to suggest an allocation, and prices for the courses. From those prices,
+src/bound.stet works out in whole numbers a floor that no allocation can get below, which cuts off
+nearly every branch. The floor is proved for any prices, so the floating-point part only affects
+the speed, and which of several best allocations is found.
