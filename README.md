@@ -92,9 +92,9 @@ the cap, even if its requirement needs fewer. NOTES.md has the other choices tha
 
 ## How long it takes
 The search is exact, and always runs until it has the best allocation. On random cases in which
-courses fit many requirements, 40 courses took a few hundredths of a second, and 80 usually under
-half a second. At 200 it took up to half a minute, and at 400 often over a minute. The problem is
-NP-hard, so an unlucky case can take much longer than others of its size.
+courses fit many requirements, 40 courses took under half a second, and 80 up to three seconds. At
+200 it took up to half a minute, and at 400 often over a minute. The problem is NP-hard, so an
+unlucky case can take much longer than others of its size.
 
 ## What's proved, and what's tested
 These are proved for all courses, rules and dates, of the plan that's worked out from them
