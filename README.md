@@ -87,6 +87,13 @@ Indents and blank lines don't matter, and a line that begins with `#` is a comme
 codes and schools match whatever their case and spacing, and credits run from 0 to 100000 with up to
 two decimals.
 
+A name that's misread would match nothing, so these are refused in the rules:
+
+- A comment after a value. A `#` is part of a name only as in `C# 101` or `Elective #2`.
+- A code or a school with `;`, `|` or `//` in it, or in quotes.
+- A code with two numbers, as in `A 1 or A 2`, or with a word that begins with a mark, as in
+  `A 2 (new)`. If that really is one code, write it without the spaces, and it will still match.
+
 A course counts whole, toward one requirement. A transfer that counts uses all of its credits from
 the cap, even if its requirement needs fewer. NOTES.md has the other choices that the spec left open.
 

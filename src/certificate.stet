@@ -60,7 +60,7 @@ pub fn parse(text: Str) -> Certificate {
   }
 
   title = general.one(:certificate).name()
-  school = general.one(:school).name()
+  school = general.one(:school).school()
   transfer_cap = general.one(:transfer_cap).credits()
   equivalents = read_equivalents(general.all(:equivalent))
   if sections.is_empty() { fail general.missing(:requirement) }
@@ -92,11 +92,33 @@ fn read_entries(text: Str) -> List<Entry> {
       fail Mistake { line, message: "'{before}' isn't one of these labels: {choices}" }
     }
 
+    if has_comment(value) {
+      fail Mistake { line, message: "a comment needs a line of its own" }
+    }
+
     entries.push(Entry { line, label, value: unicode.trim(value) })
   }
 
   entries
 }
+
+// A '#' is only part of a name after a lone letter, as in "C# 101", or before a number, as in
+// "Elective #2".
+fn has_comment(value: Str) -> Bool {
+  chars = value.char_list()
+  for at, char in chars {
+    if char != '#' { continue }
+    is_sharp = chars.get(at - 1) is some(letter)
+      and unicode.is_letter(letter)
+      and not (chars.get(at - 2) is some(before) and is_letter_or_digit(before))
+    is_number_sign = chars.get(at + 1) is some(next) and unicode.is_digit(next)
+    if not is_sharp and not is_number_sign { return true }
+  }
+
+  false
+}
+
+fn is_letter_or_digit(char: Char) -> Bool { unicode.is_letter(char) or unicode.is_digit(char) }
 
 fn read_requirement(section: Section, equivalents: Equivalents) -> Requirement {
   title = section.one(:requirement).name()
@@ -115,11 +137,11 @@ fn read_requirement(section: Section, equivalents: Equivalents) -> Requirement {
 fn read_equivalents(entries: [Entry]) -> Equivalents {
   var positions = Map<Text, Size>(), sets = graph.UnionFind.new()
   for entry in entries {
-    members = entry.codes().map(code => positions.get_or_insert(code.key, positions.size))
-    if members.size < 2 {
+    if not entry.value.has(',') {
       fail entry.mistake("expected two or more courses, with commas between")
     }
 
+    members = entry.codes().map(code => positions.get_or_insert(code.key, positions.size))
     for member in members { _ = sets.union(members[0], member) }
   }
 
@@ -148,9 +170,38 @@ fn Entry.mistake(self, message: Str) -> Mistake { Mistake { line: @line, message
 fn Entry.name(self) -> Name { read_name(@value, "the {@label.text}'s name", @line) }
 fn Entry.credits(self) -> Credits { read_credits(@value, @line) }
 
-fn Entry.codes(self) -> List<Name> {
-  @value.split(',').map(code => read_name(code, "a course in this list", @line))
+// A school or a code is compared with the transcript's. With anything stray in it, it would match
+// nothing, and the report would be wrong with no sign of why.
+fn Entry.school(self) -> Name {
+  school = @name()
+  if has_stray_mark(school.text) or school.text.starts_with("\"") {
+    fail @mistake("expected one school's name and nothing else, but found '{school.text}'")
+  }
+
+  school
 }
+
+fn Entry.codes(self) -> List<Name> { @value.split(',').map(text => @code(text)) }
+
+fn Entry.code(self, text: Str) -> Name {
+  code = read_name(text, "a course in this list", @line)
+  if not is_one_code(code.text) {
+    fail @mistake("expected one course between commas, but found '{code.text}'")
+  }
+
+  code
+}
+
+// Two numbers suggest a missing comma, and a word that begins with a mark suggests a note.
+fn is_one_code(text: Str) -> Bool {
+  words = unicode.words(text).map(word => word.char_list())
+  not has_stray_mark(text)
+    and words.all(word => is_letter_or_digit(word[0]))
+    and words.count(word => word.any(char => unicode.is_digit(char))) <= 1
+}
+
+// Other formats use these to separate items, or to begin a comment.
+fn has_stray_mark(text: Str) -> Bool { [";", "|", "//"].any(mark => text.contains(mark)) }
 
 fn Entry.months(self) -> Months {
   parse_months(@value)

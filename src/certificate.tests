@@ -53,3 +53,74 @@ test "a mistake is refused with its line" {
   expect mistake_in("{top}equivalent: A = B\n{core}")
     == "4: expected two or more courses, with commas between"
 }
+
+test "a comment after a value is refused" {
+  line = each(
+    "certificate: Books # draft",
+    "school: Home # ours",
+    "school: Home #ours",
+    "school: Home# ours",
+    "transfer cap: 6 # for now",
+    "equivalent: A 1, A 2 # new",
+    "requirement: Other #",
+    "courses: A 1, A 2 # new",
+    "courses: A 1, A 2B# new",
+    "courses: # none yet",
+    "courses: C# 101 # new",
+    "within: 5 years # or so",
+  )
+  expect mistake_in("{top}{core}{line}") == "7: a comment needs a line of its own"
+}
+
+test "a list is refused if an item could be two courses, or a course and a note" {
+  item = each(
+    "A 1; A 2",
+    "A;B",
+    "A|B",
+    "A 1 A 2",
+    "A1\tA2",
+    "A 1 or A 2",
+    "A 1/A 2",
+    "A & B",
+    "A 1 - 5",
+    "A 2 (new)",
+    "A 2// new",
+    "A 2 #2024",
+    "\"A 2\"",
+    "[A 2]",
+    "A 2 within: 5 years",
+  )
+  expect mistake_in("{top}{core}{each("courses", "equivalent")}: B 1, {item}")
+    == "7: expected one course between commas, but found '{item.replace("\t", " ")}'"
+}
+
+test "a school is refused if it has a note or quotes" {
+  school = each("Home; ours", "Home // ours", "Home | Away", "\"Home\"")
+  expect mistake_in("certificate: Books\nschool: {school}\ntransfer cap: 6\n{core}")
+    == "2: expected one school's name and nothing else, but found '{school}'"
+}
+
+test "real names may have marks in them" {
+  code = each(
+    "C# 101",
+    "Intro to F#",
+    "C++ 2",
+    "ENGL& 101",
+    "MATH/STAT 101",
+    "18.06",
+    "01:198:111",
+    "BIO-101 L",
+    "CSC108H1",
+    "MATH 101(Valley)",
+    "Art&Design",
+    "Économie 1",
+    "数学 101",
+  )
+  school = each("St. Mary's, Leeds", "Texas A & M (Galveston)", "District #5")
+  rules = parse(
+    "certificate: C#\nschool: {school}\ntransfer cap: 6\n"
+      + "requirement: Elective #2; any\ncredits: 3\ncourses: A,{code}, B"
+  )
+  expect rules.school.text == school and rules.requirements[0].title.text == "Elective #2; any"
+  expect rules.requirements[0].accepted.has(rules.identify(code))
+}
