@@ -29,3 +29,6 @@
 - Of several best allocations, the same files always give the same one, and no requirement in it has
   a course that it could spare. There's no preference for home courses or recent ones.
 - Two requirements can't have the same name.
+- Characters that can't be seen, such as a zero-width space, are ignored when names are compared.
+- A line ends with LF or CR LF. Any other line break in the rules is refused, and so is one inside
+  a course's code or school in the transcript.

@@ -1,7 +1,7 @@
 // A certificate's rules, and the reader for their file of `label: value` lines.
 import graph
 import unicode
-import ./fields { Credits, Mistake, Name, read_credits, read_name }
+import ./fields { Credits, Mistake, Name, has_line_break, read_credits, read_name }
 
 pub data Certificate {
   title: Name,
@@ -83,6 +83,10 @@ fn read_entries(text: Str) -> List<Entry> {
   for index, padded in text.trim_prefix("\u{feff}").lines() {
     line = index + 1
     content = unicode.trim(padded)
+    if has_line_break(content) {
+      fail Mistake { line, message: "a line has to end with LF or CR LF" }
+    }
+
     if content.is_empty() or content.starts_with("#") { continue }
     (before, some(value)) = content.cut(':')
       else fail Mistake { line, message: "expected a line of the form 'label: value'" }

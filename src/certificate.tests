@@ -124,3 +124,9 @@ test "real names may have marks in them" {
   expect rules.school.text == school and rules.requirements[0].title.text == "Elective #2; any"
   expect rules.requirements[0].accepted.has(rules.identify(code))
 }
+
+test "a line can't hide behind an unusual line break" {
+  before = each("# A comment", "courses: B")
+  expect mistake_in("{top}{core}{before}{each("\r", "\u{b}", "\u{85}", "\u{2028}")}within: 1 year")
+    == "7: a line has to end with LF or CR LF"
+}

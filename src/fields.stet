@@ -19,14 +19,27 @@ pub fn read_credits(text: Str, line: Int) -> Credits {
   }
 }
 
-// The key ignores case and spaces, so "MATH 101" is "math101". `what` is for the message.
+// The key ignores case, spaces and characters that can't be seen, so "MATH 101" is "math101".
+// `what` is for the message.
 pub fn read_name(text: Str, what: Str, line: Int) -> Name {
-  words = unicode.words(text)
-  if words.is_empty() { fail Mistake { line, message: "{what} is blank" } }
-  Name { text: words.join(" "), key: unicode.name_key(words.join("")) }
+  if has_line_break(text) {
+    fail Mistake { line, message: "{what} has a line break in it" }
+  }
+
+  visible = unicode.split_where(text, char => char.is_space() or unicode.is_default_ignorable(char))
+  key = unicode.name_key(visible.join(""))
+  if key.is_empty() { fail Mistake { line, message: "{what} is blank" } }
+  Name { text: unicode.words(text).join(" "), key }
+}
+
+// An editor may show a new line at any of these, so what follows mustn't pass for more of this one.
+pub fn has_line_break(text: Str) -> Bool {
+  text.char_list().any(char => char is '\n'..='\r' | '\u{85}' | '\u{2028}' | '\u{2029}')
 }
 
 expect read_credits("2.67", 1).units == 267
 expect read_credits(each("", "-1", "2.667", "three", "100000.01"), 7) fails Mistake { line: 7, .. }
 expect read_name(" Math\u{a0} 101 ", "it", 1) == Name { text: "Math 101", key: "math101" }
 expect read_name(" ", "the school", 2) fails Mistake { line: 2, message: "the school is blank" }
+expect read_name(each("A\u{200b}1", "\u{feff}A 1", "A\u{ad}1\u{200e}"), "it", 1).key == "a1"
+expect read_name("\u{200b}", "it", 2) fails Mistake { line: 2, message: "it is blank" }

@@ -30,3 +30,14 @@ test "a mistake is refused with its line" {
   expect parse("{header}A,2024-01-01,3\n") fails Mistake { line: 2, .. }
   expect parse("course,completed,credits,school,Credits\n") fails Mistake { line: 1, .. }
 }
+
+test "stray quotes can't make two rows into one name" {
+  expect mistake_in("{header}A,2024-01-01,3,\"X\nB,2024-01-01,3,X\"\n")
+    == "2: the school has a line break in it"
+  expect mistake_in("{header}\"A,2024-01-01,3,X\nB\",2024-01-01,3,X\n")
+    == "2: the course has a line break in it"
+}
+
+test "a column that's ignored may have line breaks" {
+  expect parse("note,{header}\"two\nlines\",A,2024-01-01,3,X\n").size == 1
+}
