@@ -11,6 +11,14 @@ pub type Name { pub readonly text: Text, pub readonly key: Text }
 
 pub data Mistake { line: Int, message: Text }
 
+pub fn read_utf8(file: [u8]) -> Str {
+  file.utf8() else {
+    index = file.split('\n').list().find_where(line => line.utf8() is none)
+      else panic("no character spans two lines")
+    fail Mistake { line: index + 1, message: "this line isn't UTF-8" }
+  }
+}
+
 pub fn read_credits(text: Str, line: Int) -> Credits {
   if Amount.read(text) is some(amount) and Credits.of(amount) is some(credits) { return credits }
   fail Mistake {

@@ -4,6 +4,7 @@ import io
 import system
 import time
 import ./certificate
+import ./fields { read_utf8 }
 import ./plan
 import ./report
 import ./transcript
@@ -22,18 +23,18 @@ Options is cli.Cli {
 
 type Failure = invalid_file(Text) | read_failed(Text) | write_failed(Text)
 
-fn read(file: cli.File) -> Text {
-  io.read_text(file.path()) catch e { fail Failure.read_failed("{e}") }
+fn read(file: cli.File) -> List<u8> {
+  io.read(file.path()) catch e { fail Failure.read_failed("{e}") }
 }
 
 fn run(options: Options) {
-  courses_text = read(options.courses)
-  rules_text = read(options.rules)
-  courses = transcript.parse(courses_text) catch e {
+  courses_bytes = read(options.courses)
+  rules_bytes = read(options.rules)
+  courses = transcript.parse(read_utf8(courses_bytes)) catch e {
     fail Failure.invalid_file("{options.courses.path()}:{e.line}: {e.message}")
   }
 
-  rules = certificate.parse(rules_text) catch e {
+  rules = certificate.parse(read_utf8(rules_bytes)) catch e {
     fail Failure.invalid_file("{options.rules.path()}:{e.line}: {e.message}")
   }
 

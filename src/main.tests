@@ -46,6 +46,16 @@ test "a mistake in either file exits with 1, and names its line" with scenarios 
   })
 }
 
+test "text in another encoding is refused by its line" with scenarios {
+  with_tool(() => {
+    latin_1_e: [u8] = [0xe9]
+    write_file("rules", concat([example_rules, "# Universit", latin_1_e]))
+    expect run_command(usual) == refusal(1, "rules:19: this line isn't UTF-8")
+    write_file("courses", concat([example_courses, "X,2020-01-01,3,Universit", latin_1_e, "\n"]))
+    expect run_command(usual) == refusal(1, "courses:11: this line isn't UTF-8")
+  })
+}
+
 test "a reader that goes away ends the tool with 141" with scenarios {
   with_tool(() => {
     process = start_command(usual)
