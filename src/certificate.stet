@@ -1,6 +1,6 @@
 // A certificate's rules, and the reader for their file of `label: value` lines.
-import graph
 import unicode
+import ./equivalents { Equivalents }
 import ./fields { Credits, Mistake, Name, has_line_break, read_credits, read_name }
 
 pub data Certificate {
@@ -20,12 +20,6 @@ pub data Requirement {
 
 // Dates have four-digit years, so no course can be older than this.
 pub type Months = Int where 0 <= it <= 120_000
-
-// Maps a code's key to the key that stands for all of its equivalents.
-pub type Equivalents { identities: Map<Text, Text> }
-
-// Two courses have the same identity if they have the same code, or equivalent ones.
-pub fn Equivalents.identity(self, code: Name) -> Text { @identities.get(code.key) else code.key }
 
 table Label    | text: Str {
   certificate  | "certificate"
@@ -62,7 +56,7 @@ pub fn parse(text: Str) -> Certificate {
   title = general.one(:certificate).name()
   school = general.one(:school).school()
   transfer_cap = general.one(:transfer_cap).credits()
-  equivalents = read_equivalents(general.all(:equivalent))
+  equivalents = Equivalents.new(general.all(:equivalent).map(entry => entry.equivalent_keys()))
   if sections.is_empty() { fail general.missing(:requirement) }
 
   var requirements = List<Requirement>(), titles = Set<Text>()
@@ -129,28 +123,12 @@ fn read_requirement(section: Section, equivalents: Equivalents) -> Requirement {
   credits = section.one(:credits).credits()
   var accepted = Set<Text>(), max_age_months: Months? = none
   for entry in section.all(:courses) {
-    for code in entry.codes() { accepted.add(equivalents.identity(code)) }
+    for code in entry.codes() { accepted.add(equivalents.identity(code.key)) }
   }
 
   if accepted.is_empty() { fail section.missing(:courses) }
   if section.at_most_one(:recency) is some(entry) { max_age_months = entry.months() }
   Requirement { title, credits, accepted, max_age_months }
-}
-
-// Lines that share a course are merged, so if A is like B and B is like C, then A is like C.
-fn read_equivalents(entries: [Entry]) -> Equivalents {
-  var positions = Map<Text, Size>(), sets = graph.UnionFind.new()
-  for entry in entries {
-    if not entry.value.has(',') {
-      fail entry.mistake("expected two or more courses, with commas between")
-    }
-
-    members = entry.codes().map(code => positions.get_or_insert(code.key, positions.size))
-    for member in members { _ = sets.union(members[0], member) }
-  }
-
-  keys = positions.keys()
-  Equivalents { identities: Map.of(keys, key => (key, keys[sets.find(positions[key])])) }
 }
 
 fn Section.all(self, label: Label) -> List<Entry> { @entries.filter(entry => entry.label == label) }
@@ -186,6 +164,14 @@ fn Entry.school(self) -> Name {
 }
 
 fn Entry.codes(self) -> List<Name> { @value.split(',').map(text => @code(text)) }
+
+fn Entry.equivalent_keys(self) -> List<Text> {
+  if not @value.has(',') {
+    fail @mistake("expected two or more courses, with commas between")
+  }
+
+  @codes().map(code => code.key)
+}
 
 fn Entry.code(self, text: Str) -> Name {
   code = read_name(text, "a course in this list", @line)

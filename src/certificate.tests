@@ -6,7 +6,9 @@ fn mistake_in(text: Str) -> Text {
   "no mistake"
 }
 
-fn Certificate.identify(self, code: Str) -> Text { @equivalents.identity(read_name(code, "it", 0)) }
+fn Certificate.identify(self, code: Str) -> Text {
+  @equivalents.identity(read_name(code, "it", 0).key)
+}
 
 test "reads every kind of line" {
   rules = parse(

@@ -116,7 +116,7 @@ pub fn Case.is_transfer(self, course: Course) -> Bool {
 }
 
 pub fn Case.identity(self, course: Course) -> Text {
-  @certificate.equivalents.identity(course.code)
+  @certificate.equivalents.identity(course.code.key)
 }
 
 pub fn Case.accepts(self, requirement: Requirement, course: Course) -> Bool {
