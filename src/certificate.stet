@@ -1,21 +1,36 @@
 // A certificate's rules, and the reader for their file of `label: value` lines.
 import unicode
-import ./equivalents { Equivalents }
+import ./equivalents { Equivalents, are_equivalent }
 import ./fields { Credits, Mistake, Name, has_line_break, read_credits, read_name }
 
-pub data Certificate {
-  title: Name,
-  school: Name,  // A course from any other school is a transfer.
-  transfer_cap: Credits,
-  requirements: List<Requirement>,
-  equivalents: Equivalents,
+pub type Certificate {
+  pub readonly title: Name,
+  pub readonly school: Name,  // A course from any other school is a transfer.
+  pub readonly transfer_cap: Credits,
+  pub readonly requirements: List<Requirement>,
+  pub readonly equivalents: Equivalents,
 }
+  claim every requirement in @requirements { requirement.agrees_with(@equivalents) }
 
 pub data Requirement {
   title: Name,
   credits: Credits,
-  accepted: Set<Text>,  // These are the identities of the courses that can fill it.
+  listed: List<Text>,   // These are the keys of the codes on its `courses:` lines.
+  accepted: Set<Text>,  // These are their identities, for looking a course up.
   max_age_months: Months?,
+}
+
+// Whether looking up an identity in `accepted` finds just the listed codes and their equivalents.
+pub spec fn Requirement.agrees_with(self, equivalents: Equivalents) -> Bool {
+  opaque
+  every code: Text {
+    @accepted.has(equivalents.identity(code)) == @lists_equivalent(equivalents.lines, code)
+  }
+}
+
+pub spec fn Requirement.lists_equivalent(self, lines: [List<Text>], code: Text) -> Bool {
+  opaque
+  any listed in @listed { are_equivalent(lines, listed, code) }
 }
 
 // Dates have four-digit years, so no course can be older than this.
@@ -119,16 +134,16 @@ fn has_comment(value: Str) -> Bool {
 fn is_letter_or_digit(char: Char) -> Bool { unicode.is_letter(char) or unicode.is_digit(char) }
 
 fn read_requirement(section: Section, equivalents: Equivalents) -> Requirement {
+  claim if succeeds { result.agrees_with(equivalents) }
+
   title = section.one(:requirement).name()
   credits = section.one(:credits).credits()
-  var accepted = Set<Text>(), max_age_months: Months? = none
-  for entry in section.all(:courses) {
-    for code in entry.codes() { accepted.add(equivalents.identity(code.key)) }
-  }
-
-  if accepted.is_empty() { fail section.missing(:courses) }
+  var listed = List<Text>(), max_age_months: Months? = none
+  for entry in section.all(:courses) { listed.append(entry.keys()) }
+  if listed.is_empty() { fail section.missing(:courses) }
   if section.at_most_one(:recency) is some(entry) { max_age_months = entry.months() }
-  Requirement { title, credits, accepted, max_age_months }
+  accepted = Set.of(listed.map(code => equivalents.identity(code)))
+  Requirement { title, credits, listed, accepted, max_age_months }
 }
 
 fn Section.all(self, label: Label) -> List<Entry> { @entries.filter(entry => entry.label == label) }
@@ -163,14 +178,14 @@ fn Entry.school(self) -> Name {
   school
 }
 
-fn Entry.codes(self) -> List<Name> { @value.split(',').map(text => @code(text)) }
+fn Entry.keys(self) -> List<Text> { @value.split(',').map(text => @code(text).key) }
 
 fn Entry.equivalent_keys(self) -> List<Text> {
   if not @value.has(',') {
     fail @mistake("expected two or more courses, with commas between")
   }
 
-  @codes().map(code => code.key)
+  @keys()
 }
 
 fn Entry.code(self, text: Str) -> Name {

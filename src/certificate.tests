@@ -19,6 +19,8 @@ test "reads every kind of line" {
   [first, second] = rules.requirements else panic("expected two requirements")
   expect first.title.text == "Code: Part 1" and first.credits == 4.5
   expect first.accepted.keys() == ["c#101", "cs2", "cs3"]
+  expect first.listed == ["c#101", "cs2", "cs3"] and second.listed == ["a"]
+  expect rules.equivalents.lines == [["b", "a"]]
   expect first.max_age_months == 24 and second.max_age_months is none
   expect second.accepted.has(rules.identify("b"))
 }

@@ -4,6 +4,7 @@ part proofs/plan
 import time { Date }
 import ./allocation { Allocation, Candidate, Problem, assigned, is_in, is_used }
 import ./certificate { Certificate, Requirement }
+import ./equivalents { are_equivalent, on_one_line, share_a_line }
 import ./search
 import ./transcript { Course }
 
@@ -16,7 +17,8 @@ pub data Plan {
   transferred: Int,
 }
 
-// The certificate's rules, as the claims state them. The program doesn't run these.
+// The certificate's rules, as the claims state them. The program doesn't run these, and they call
+// none of its functions.
 pub spec fn Case.is_lawful(self, allocation: [Int?]) -> Bool {
   allocation.size == @courses.size
     and every at, place in allocation {
@@ -28,15 +30,25 @@ pub spec fn Case.is_lawful(self, allocation: [Int?]) -> Bool {
     and every a in 0..@courses.size {
       every b in 0..@courses.size {
         if a != b and is_used(allocation, a) and is_used(allocation, b) {
-          @identity(@courses[a]) != @identity(@courses[b])
+          not @are_alike(@courses[a], @courses[b])
         }
       }
     }
     and @transfer_total(allocation) <= @certificate.transfer_cap.units
 }
 
+// Whether two courses have the same code, or equivalent ones.
+pub spec fn Case.are_alike(self, a: Course, b: Course) -> Bool {
+  are_equivalent(@certificate.equivalents.lines, a.code.key, b.code.key)
+}
+
+// Whether the requirement lists the course's code, or an equivalent one.
+pub spec fn Case.is_listed(self, requirement: Requirement, course: Course) -> Bool {
+  requirement.lists_equivalent(@certificate.equivalents.lines, course.code.key)
+}
+
 pub spec fn Case.may_count(self, requirement: Requirement, course: Course) -> Bool {
-  requirement.accepted.has(@identity(course))
+  @is_listed(requirement, course)
     and course.completed <= @as_of
     and not has_expired(course, requirement, @as_of)
 }
@@ -72,6 +84,18 @@ pub spec fn Case.remaining(self, allocation: [Int?]) -> Int {
 
 pub fn best_plan(case: Case) -> Plan {
   claim case.is_lawful(result.allocation)
+
+  // However equivalence is defined, two courses with one code, or on one line, never both count.
+  claim every a, first in case.courses {
+    every b, second in case.courses {
+      if a != b and is_used(result.allocation, a) and is_used(result.allocation, b) {
+        first.code.key != second.code.key
+          and not share_a_line(case.certificate.equivalents.lines, first.code.key, second.code.key)
+      }
+    }
+  } by {
+    on_one_line(case.certificate.equivalents.lines, first.code.key, second.code.key)
+  }
 
   // The totals are what the allocation comes to.
   claim result.transferred == case.transfer_total(result.allocation)
@@ -120,6 +144,9 @@ pub fn Case.identity(self, course: Course) -> Text {
 }
 
 pub fn Case.accepts(self, requirement: Requirement, course: Course) -> Bool {
+  proved require requirement.agrees_with(@certificate.equivalents)
+  claim result == @is_listed(requirement, course)
+
   requirement.accepted.has(@identity(course))
 }
 
@@ -136,6 +163,7 @@ pub fn Case.expiry(self, requirement: Requirement, course: Course) -> Date? {
 }
 
 fn Case.can_fill(self, requirement: Requirement, course: Course) -> Bool {
+  proved require requirement.agrees_with(@certificate.equivalents)
   claim result == @may_count(requirement, course)
 
   course.completed <= @as_of

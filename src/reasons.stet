@@ -17,9 +17,9 @@ pub spec fn Reason.is_true(self, case: Case, plan: Plan, course: Course) -> Bool
   requirements = case.certificate.requirements
   match self {
     :not_yet_completed => course.completed > case.as_of
-    :not_accepted => every requirement in requirements { not case.accepts(requirement, course) }
+    :not_accepted => every requirement in requirements { not case.is_listed(requirement, course) }
     :expired(at, last_day) => at < requirements.size
-      and case.accepts(requirements[at], course)
+      and case.is_listed(requirements[at], course)
       and last_day < case.as_of
       and every day: Date {
         has_expired(course, requirements[at], day) == (day > last_day)
@@ -27,7 +27,7 @@ pub spec fn Reason.is_true(self, case: Case, plan: Plan, course: Course) -> Bool
     :no_credits => course.credits == 0
     :equivalent_counts(at) => at < case.courses.size
       and is_used(plan.allocation, at)
-      and case.identity(case.courses[at]) == case.identity(course)
+      and case.are_alike(case.courses[at], course)
     :already_met(met) => not met.is_empty()
       and is_every_place(case, course, met)
       and every at in met { plan.lacking.get(at) == 0 }
@@ -59,7 +59,7 @@ pub fn why_unused(case: Case, plan: Plan, course: Course) -> List<Reason> {
 
     invariant if reasons.is_empty() and could_fill.is_empty() {
       every done in 0..at {
-        not case.accepts(case.certificate.requirements[done], course)
+        not case.is_listed(case.certificate.requirements[done], course)
       }
     }
 

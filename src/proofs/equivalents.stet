@@ -5,10 +5,9 @@ proof fn reflexive(lines: [List<Text>], a: Text) {
   prove Chain { codes: [a] }.leads(lines, a, a)
 }
 
-proof fn on_one_line(lines: [List<Text>], a: Text, b: Text) {
-  require share_a_line(lines, a, b)
-  claim are_equivalent(lines, a, b)
-  prove Chain { codes: [a, b] }.leads(lines, a, b)
+pub proof fn on_one_line(lines: [List<Text>], a: Text, b: Text) {
+  claim if share_a_line(lines, a, b) { are_equivalent(lines, a, b) }
+  prove if share_a_line(lines, a, b) { Chain { codes: [a, b] }.leads(lines, a, b) }
 }
 
 proof fn symmetric(lines: [List<Text>], a: Text, b: Text) {

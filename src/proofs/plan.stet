@@ -16,7 +16,7 @@ spec fn are_candidates(case: Case, candidates: [Candidate]) -> Bool {
     and every a in 0..candidates.size {
       every b in 0..candidates.size {
         (candidates[a].group == candidates[b].group)
-          == (case.identity(case.courses[a]) == case.identity(case.courses[b]))
+          == case.are_alike(case.courses[a], case.courses[b])
       }
     }
 }
