@@ -24,21 +24,39 @@ pub spec fn Reason.is_true(self, case: Case, plan: Plan, course: Course) -> Bool
       and every day: Date {
         has_expired(course, requirements[at], day) == (day > last_day)
       }
-    :no_credits => course.credits == 0
+    :no_credits => course.credits == 0 and may_count_somewhere(case, course)
     :equivalent_counts(at) => at < case.courses.size
       and is_used(plan.allocation, at)
       and case.are_alike(case.courses[at], course)
+      and may_count_somewhere(case, course)
     :already_met(met) => not met.is_empty()
       and is_every_place(case, course, met)
       and every at in met { plan.lacking.get(at) == 0 }
-    :over_cap => course.school.key != case.certificate.school.key
+    :over_cap => would_help(case, plan, course)
+      and course.school.key != case.certificate.school.key
       and plan.transferred + course.credits.units > case.certificate.transfer_cap.units
   }
 }
 
+pub spec fn may_count_somewhere(case: Case, course: Course) -> Bool {
+  any requirement in case.certificate.requirements { case.may_count(requirement, course) }
+}
+
+// Whether adding the course to the plan would leave less to study, and break no rule but the cap.
+pub spec fn would_help(case: Case, plan: Plan, course: Course) -> Bool {
+  course.credits > 0
+    and (any at, requirement in case.certificate.requirements {
+      case.may_count(requirement, course) and (plan.lacking.get(at) else 0) > 0
+    })
+    and every at, other in case.courses {
+      if is_used(plan.allocation, at) { not case.are_alike(other, course) }
+    }
+}
+
 // Whether these are just the requirements that the course may count toward.
 pub spec fn is_every_place(case: Case, course: Course, places: [Size]) -> Bool {
-  every at, requirement in case.certificate.requirements {
+  requirements = case.certificate.requirements
+  (every at in places { at < requirements.size }) and every at, requirement in requirements {
     places.has(at) == case.may_count(requirement, course)
   }
 }
@@ -79,6 +97,7 @@ fn obstacle(case: Case, plan: Plan, course: Course, could_fill: [Size]) -> Reaso
   proved require not could_fill.is_empty(), is_every_place(case, course, could_fill)
   claim result.is_true(case, plan, course)
 
+  prove case.may_count(case.certificate.requirements[could_fill[0]], course)
   if course.credits == 0 { return :no_credits }
   for at, other in case.courses {
     if plan.allocation[at] is not none and case.identity(other) == case.identity(course) {

@@ -24,6 +24,15 @@ test "each reason" {
   expect explain(["A,2026-01-01,2,Away", "B,2026-01-01,3,Away"]) == [:over_cap]
 }
 
+test "the cap is only blamed when nothing else is in the way" {
+  expect explain(["Z,2026-01-01,5,Away"]) == [:not_accepted]
+  expect explain(["A,2027-01-07,5,Away"]) == [:not_yet_completed]
+  expect explain(["A,2010-03-04,5,Away"]) == [:expired(0, last_day)]
+  expect explain(["A,2026-01-01,5,Away", "A,2025-01-01,1,Home"]) == [:equivalent_counts(1)]
+  expect explain(["A,2026-01-01,5,Away", "B,2026-01-01,6,Home"]) == [:already_met([0])]
+  expect explain(["A,2026-01-01,5,Away", "B,2026-01-01,5,Home"]) == [:over_cap]
+}
+
 test "a course may be too old for one requirement, and not needed in another" {
   expect explain(["A,2010-03-04,0.5,Home", "D,2010-03-04,1,Home"], core + other)
     == [:expired(0, last_day), :already_met([1])]

@@ -43,6 +43,13 @@ test "spare credits don't take the remainder below zero" {
     """
 }
 
+test "a transfer that's over the cap says by how much" {
+  expect report_for(["A,2020-01-01,2.5,Away", "B,2020-01-01,2,Away"]).ends_with(
+    "  B    2 cr  2020-01-01  Away (transfer)\n"
+      + "    It would bring transfer credits to 4.5, over the cap of 4.\n"
+  )
+}
+
 test "a name can't control the terminal" {
   expect not report_for(["\u{1b}[2J,2020-01-01,3,Home"]).contains("\u{1b}")
 }
