@@ -82,6 +82,17 @@ pub spec fn Case.remaining(self, allocation: [Int?]) -> Int {
   range_list(0, @certificate.requirements.size).sum(at => @unmet(allocation, at))
 }
 
+// What `best_plan` claims of its result, for the code that relies on it.
+pub spec fn Case.is_best(self, plan: Plan) -> Bool {
+  @is_lawful(plan.allocation)
+    and plan.transferred == @transfer_total(plan.allocation)
+    and plan.lacking.size == @certificate.requirements.size
+    and (every at, lacking in plan.lacking { lacking == @unmet(plan.allocation, at) })
+    and every rival: Allocation {
+      if @is_lawful(rival) { plan.lacking.sum() <= @remaining(rival) }
+    }
+}
+
 pub fn best_plan(case: Case) -> Plan {
   claim case.is_lawful(result.allocation)
 

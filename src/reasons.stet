@@ -1,6 +1,8 @@
 // Works out why a plan leaves a course unused. Courses and requirements are known by position.
+part proofs/reasons
+
 import time { Date }
-import ./allocation { is_used }
+import ./allocation { Allocation, is_in, is_used }
 import ./plan { Case, Plan, has_expired }
 import ./transcript { Course }
 
@@ -62,10 +64,16 @@ pub spec fn is_every_place(case: Case, course: Course, places: [Size]) -> Bool {
 }
 
 // Gives each requirement that the course is too old for, and then what keeps it from the rest.
-// The plan has to be a best one, or there may be no reason.
-pub fn why_unused(case: Case, plan: Plan, course: Course) -> List<Reason> {
-  claim not result.is_empty(), every reason in result { reason.is_true(case, plan, course) }
+pub fn why_unused(case: Case, plan: Plan, unused: Size) -> List<Reason> {
+  proved require case.is_best(plan),
+    unused < case.courses.size,
+    not is_used(plan.allocation, unused)
+  claim not result.is_empty()
+  claim every reason in result { reason.is_true(case, plan, case.courses[unused]) }
+  claim never panics
+  claim terminates
 
+  course = case.courses[unused]
   if course.completed > case.as_of { return [:not_yet_completed] }
 
   var reasons = List<Reason>(), could_fill = List<Size>()
@@ -89,14 +97,18 @@ pub fn why_unused(case: Case, plan: Plan, course: Course) -> List<Reason> {
     }
   }
 
-  if not could_fill.is_empty() { reasons.push(obstacle(case, plan, course, could_fill)) }
+  if not could_fill.is_empty() { reasons.push(obstacle(case, plan, unused, could_fill)) }
   if reasons.is_empty() { [:not_accepted] } else { reasons }
 }
 
-fn obstacle(case: Case, plan: Plan, course: Course, could_fill: [Size]) -> Reason {
-  proved require not could_fill.is_empty(), is_every_place(case, course, could_fill)
-  claim result.is_true(case, plan, course)
+fn obstacle(case: Case, plan: Plan, unused: Size, could_fill: [Size]) -> Reason {
+  proved require case.is_best(plan),
+    unused < case.courses.size,
+    not is_used(plan.allocation, unused)
+  proved require not could_fill.is_empty(), is_every_place(case, case.courses[unused], could_fill)
+  claim result.is_true(case, plan, case.courses[unused])
 
+  course = case.courses[unused]
   prove case.may_count(case.certificate.requirements[could_fill[0]], course)
   if course.credits == 0 { return :no_credits }
   for at, other in case.courses {
@@ -106,7 +118,6 @@ fn obstacle(case: Case, plan: Plan, course: Course, could_fill: [Size]) -> Reaso
   }
 
   if could_fill.all(at => plan.lacking[at] == 0) { return :already_met(copy could_fill) }
-  cap_left = case.certificate.transfer_cap.units - plan.transferred
-  if case.is_transfer(course) and course.credits.units > cap_left { return :over_cap }
-  panic("a best plan uses every course that could help")
+  proof only_the_cap_is_left(case, plan, unused)
+  :over_cap
 }

@@ -9,7 +9,7 @@ fn explain(rows: [Str], rules: Str = core) -> List<Reason> {
   case = case_of(rows, rules)
   plan = best_plan(case)
   if plan.allocation[0] is not none { panic("the first course was used") }
-  why_unused(case, plan, case.courses[0])
+  why_unused(case, plan, 0)
 }
 
 const last_day = Date { year: 2015, month: 3, day: 4 }
@@ -43,7 +43,7 @@ test "every unused course has a reason, and every used one is needed" (seed: u64
   plan = best_plan(case)
   for at, course in case.courses {
     place = plan.allocation[at] else {
-      expect not why_unused(case, plan, course).is_empty()
+      expect not why_unused(case, plan, at).is_empty()
       continue
     }
 

@@ -7,6 +7,8 @@ import ./reasons { Reason, why_unused }
 import ./transcript { Course }
 
 pub fn render(case: Case, plan: Plan) -> Text {
+  proved require case.is_best(plan)
+
   rules = case.certificate
   required = rules.requirements.sum(requirement => requirement.credits.units)
   var lines: List<Text> = [
@@ -63,13 +65,15 @@ fn requirement_lines(case: Case, plan: Plan, at: Size, rows: [Text]) -> List<Tex
 }
 
 fn unused_lines(case: Case, plan: Plan, rows: [Text]) -> List<Text> {
+  proved require case.is_best(plan)
+
   if not plan.allocation.any(place => place is none) { return ["Unused courses: none"] }
 
   var lines: List<Text> = ["Unused courses:"]
   for at, course in case.courses {
     if plan.allocation[at] is not none { continue }
     lines.push(rows[at])
-    for reason in why_unused(case, plan, course) {
+    for reason in why_unused(case, plan, at) {
       lines.push("    {sentence(case, plan, course, reason)}")
     }
   }
