@@ -40,6 +40,18 @@ pub spec fn Reason.is_true(self, case: Case, plan: Plan, course: Course) -> Bool
   }
 }
 
+// Whether the reason says what keeps the course out of this requirement, which lists it.
+pub spec fn Reason.is_about(self, case: Case, course: Course, at: Int) -> Bool {
+  match self {
+    :not_yet_completed => true
+    :not_accepted => false
+    :expired(place, _) => place == at
+    :no_credits | :equivalent_counts(_) | :already_met(_) | :over_cap =>
+      case.certificate.requirements.get(at) is some(requirement)
+        and case.may_count(requirement, course)
+  }
+}
+
 pub spec fn may_count_somewhere(case: Case, course: Course) -> Bool {
   any requirement in case.certificate.requirements { case.may_count(requirement, course) }
 }
@@ -70,6 +82,14 @@ pub fn why_unused(case: Case, plan: Plan, unused: Size) -> List<Reason> {
     not is_used(plan.allocation, unused)
   claim not result.is_empty()
   claim every reason in result { reason.is_true(case, plan, case.courses[unused]) }
+
+  // The adviser is never left wondering about a requirement that lists the course.
+  claim every at, requirement in case.certificate.requirements {
+    if case.is_listed(requirement, case.courses[unused]) {
+      any reason in result { reason.is_about(case, case.courses[unused], at) }
+    }
+  }
+
   claim never panics
   claim terminates
 
@@ -83,9 +103,9 @@ pub fn why_unused(case: Case, plan: Plan, unused: Size) -> List<Reason> {
       could_fill.has(done) == case.may_count(case.certificate.requirements[done], course)
     }
 
-    invariant if reasons.is_empty() and could_fill.is_empty() {
-      every done in 0..at {
-        not case.is_listed(case.certificate.requirements[done], course)
+    invariant every done in 0..at {
+      if case.is_listed(case.certificate.requirements[done], course) {
+        could_fill.has(done) or any reason in reasons { reason.is_about(case, course, done) }
       }
     }
 
@@ -107,6 +127,7 @@ fn obstacle(case: Case, plan: Plan, unused: Size, could_fill: [Size]) -> Reason 
     not is_used(plan.allocation, unused)
   proved require not could_fill.is_empty(), is_every_place(case, case.courses[unused], could_fill)
   claim result.is_true(case, plan, case.courses[unused])
+  claim every at in could_fill { result.is_about(case, case.courses[unused], at) }
 
   course = case.courses[unused]
   prove case.may_count(case.certificate.requirements[could_fill[0]], course)
