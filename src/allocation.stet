@@ -68,6 +68,16 @@ pub spec fn Problem.remaining(self, courses: [Candidate], allocation: [Int?]) ->
   range_list(0, @needs.size).sum(at => max(@needs[at] - credits_in(courses, allocation, at), 0))
 }
 
+// Whether the course is placed, and its requirement would lack no more without it.
+pub spec fn Problem.can_spare(self, courses: [Candidate], allocation: [Int?], at: Int) -> Bool {
+  course = courses.get(at) else return false
+  any requirement, need in @needs {
+    is_in(allocation, at, requirement)
+      and (course.credits == 0
+        or credits_in(courses, allocation, requirement) - course.credits >= need)
+  }
+}
+
 pub spec fn Problem.cannot_beat(self, courses: [Candidate], limit: Int) -> Bool {
   every rival: Allocation {
     if @allows(courses, rival) { @remaining(courses, rival) >= limit }

@@ -118,6 +118,17 @@ pub fn best_plan(case: Case) -> Plan {
     if case.is_lawful(rival) { result.lacking.sum() <= case.remaining(rival) }
   }
 
+  // No course is spent, or uses up the cap, for nothing.
+  claim every at, course in case.courses {
+    every place, requirement in case.certificate.requirements {
+      if is_in(result.allocation, at, place) {
+        course.credits > 0
+          and case.earned(result.allocation, place) - course.credits.units
+            < requirement.credits.units
+      }
+    }
+  }
+
   needs = case.certificate.requirements.map(requirement => Size(requirement.credits.units))
   candidates = case.candidates()
   problem = Problem.new(candidates, needs, case.certificate.transfer_cap.units)

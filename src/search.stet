@@ -2,7 +2,7 @@
 // at a time, and gives up on a branch once its floor shows that it can't beat the best so far.
 import ./allocation {
   Allocation, Candidate, Problem, assigned, branch_is_settled, branches_cover, choice_then_rest,
-  leaving_out, nothing_placed, placing_nothing,
+  one_more, leaving_out, nothing_placed, placing_nothing,
 }
 import ./bound
 import ./guess
@@ -23,6 +23,7 @@ pub fn best_allocation(courses: [Candidate], problem: Problem) -> Allocation {
   proved require problem.is_about(courses)
   claim problem.allows(courses, result)
   claim problem.cannot_beat(courses, problem.remaining(courses, result))
+  claim every at in 0..courses.size { not problem.can_spare(courses, result, at) }
 
   unplaced = nothing_placed(courses)
   proof placing_nothing(courses, problem, unplaced)
@@ -31,20 +32,31 @@ pub fn best_allocation(courses: [Candidate], problem: Problem) -> Allocation {
   without_spares(courses, problem, found)
 }
 
-// Leaves out each course whose requirement is met without it, so that it uses none of the cap.
+// Leaves out each course that makes no difference, so that it uses none of the cap.
 fn without_spares(courses: [Candidate], problem: Problem, allocation: Allocation) -> Allocation {
   proved require problem.allows(courses, allocation)
   claim problem.allows(courses, result)
   claim problem.remaining(courses, result) == problem.remaining(courses, allocation)
+  claim every at in 0..courses.size { not problem.can_spare(courses, result, at) }
 
   var kept = copy allocation
   for course, place in allocation {
     invariant problem.allows(courses, kept),
       every at in course..courses.size { kept[at] == allocation[at] }
+    invariant every at in 0..course { not problem.can_spare(courses, kept, at) }
 
     requirement = place else continue
-    if assigned(courses, kept, requirement) - courses[course].credits
-        >= problem.needs[requirement] {
+    credits = courses[course].credits
+    if credits == 0
+        or assigned(courses, kept, requirement) - credits >= problem.needs[requirement] {
+      proof one_more(
+        courses,
+        kept.with_item_at(course, none),
+        kept,
+        course,
+        requirement,
+        problem.needs.size,
+      )
       proof leaving_out(
         courses,
         problem,

@@ -60,6 +60,11 @@ test "a course that a larger one makes needless is left out" {
   expect without_spares(courses, Problem.new(courses, [400], 100), [0, 0]) == [none, 0]
 }
 
+test "a course with no credits is left out" {
+  courses = [home(0, 0, [true])]
+  expect without_spares(courses, Problem.new(courses, [400], 0), [0]) == [none]
+}
+
 // The floor for these is too low, so only branching shows what's best.
 fn knot() -> Sample {
   courses: List<Candidate> = [
