@@ -99,6 +99,10 @@ pub spec fn Problem.cannot_beat_by(
   }
 }
 
+pub spec fn Problem.open_count(self) -> Int {
+  range_list(0, @is_open.size).sum(at => if @is_open[at] { 1 } else { 0 })
+}
+
 pub spec fn Problem.has_place(self, courses: [Candidate], course: Int, requirement: Int) -> Bool {
   @is_about(courses)
     and 0 <= course < courses.size
@@ -178,7 +182,7 @@ pub fn Problem.places(self, courses: [Candidate], course: Size) -> List<Size> {
 }
 
 pub fn Problem.open_courses(self) -> List<Size> {
-  claim every course in result { course < @is_open.size }
+  claim every course in result { course < @is_open.size and @is_open[course] }
   claim if result.is_empty() {
     every is_open in @is_open { not is_open }
   }

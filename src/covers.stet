@@ -11,6 +11,7 @@ type Step { offer: Size, previous: Size? }
 
 // The list only keeps covers that no other beats, and runs from the dearest to the cheapest.
 pub type Covers { pub readonly list: List<Cover>, steps: List<Step> = [] }
+  claim are_linked_backward(@steps)
 
 pub spec fn picked_credits(offers: [Offer], picks: [Bool]) -> Int {
   range_list(0, offers.size).sum(at => if picks.get(at) == true { offers[at].credits } else { 0 })
@@ -34,6 +35,14 @@ pub spec fn is_unbeaten(list: [Cover], offers: [Offer], need: Int) -> Bool {
   }
 }
 
+spec fn are_linked_backward(steps: [Step]) -> Bool {
+  every at, step in steps { (step.previous else -1) < at }
+}
+
+spec fn end_before(list: [Cover], step_count: Int) -> Bool {
+  every cover in list { (cover.last_step else -1) < step_count }
+}
+
 spec fn rivals_all(list: [Cover], others: [Cover]) -> Bool {
   every other in others { achieves(list, other.shortfall, other.price) }
 }
@@ -51,6 +60,7 @@ pub fn Covers.new(offers: [Offer], need: Size) -> Covers {
   var list: List<Cover> = [Cover { shortfall: need, price: 0 }], steps = List<Step>()
   for at, offer in offers {
     invariant is_unbeaten(list, offers[..at], need)
+    invariant are_linked_backward(steps), end_before(list, steps.size)
 
     if offer.credits == 0 { continue }
 
@@ -67,6 +77,8 @@ pub fn Covers.new(offers: [Offer], need: Size) -> Covers {
 pub fn Covers.offers_in(self, cover: Cover) -> List<Size> {
   var offers = List<Size>(), next = cover.last_step
   while next is some(at) {
+    decreases (next else -1) + 1
+
     offers.push(@steps[at].offer)
     next = @steps[at].previous
   }
@@ -75,7 +87,9 @@ pub fn Covers.offers_in(self, cover: Cover) -> List<Size> {
 }
 
 fn extended(list: [Cover], offer: Offer, at: Size, edit steps: List<Step>) -> List<Cover> {
+  proved require are_linked_backward(steps), end_before(list, steps.size)
   claim is_extension(result, list, offer)
+  claim are_linked_backward(steps), end_before(list, steps.size), end_before(result, steps.size)
 
   var longer = List<Cover>()
   longer.reserve(list.size)
@@ -94,6 +108,7 @@ fn extended(list: [Cover], offer: Offer, at: Size, edit steps: List<Step>) -> Li
 
 fn merged(first: [Cover], second: [Cover]) -> List<Cover> {
   claim rivals_all(result, first), rivals_all(result, second)
+  claim every cover in result { first.has(cover) or second.has(cover) }
 
   var kept = List<Cover>(), i = 0, j = 0
   kept.reserve(first.size + second.size)
@@ -113,6 +128,7 @@ fn merged(first: [Cover], second: [Cover]) -> List<Cover> {
 // Covers arrive in order of their shortfalls, so only the last one needs comparing.
 fn keep(edit kept: List<Cover>, cover: Cover) {
   claim achieves(kept, cover.shortfall, cover.price)
+  claim every other in kept { other == cover or (old kept).has(other) }
   claim every shortfall: Size {
     every price: Size {
       if achieves(old kept, shortfall, price) { achieves(kept, shortfall, price) }

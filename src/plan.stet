@@ -94,6 +94,7 @@ pub spec fn Case.is_best(self, plan: Plan) -> Bool {
 }
 
 pub fn best_plan(case: Case) -> Plan {
+  claim terminates
   claim case.is_lawful(result.allocation)
 
   // However equivalence is defined, two courses with one code, or on one line, never both count.

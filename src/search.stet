@@ -2,7 +2,7 @@
 // at a time, and gives up on a branch once its floor shows that it can't beat the best so far.
 import ./allocation {
   Allocation, Candidate, Problem, assigned, branch_is_settled, branches_cover, choice_then_rest,
-  one_more, leaving_out, nothing_placed, placing_nothing,
+  fewer_are_open, one_more, leaving_out, nothing_placed, placing_nothing,
 }
 import ./bound
 import ./guess
@@ -77,6 +77,7 @@ fn Search.improve(edit self, courses: [Candidate], given: Problem) -> Allocation
   proved require given.is_about(courses), are_settled(courses, @settled, @fewest)
   claim are_settled(courses, @settled, @fewest), given.cannot_beat(courses, @fewest)
   claim @fewest <= old @fewest, reaches(courses, given, result, old @fewest, @fewest)
+  decreases given.open_count()
 
   spec start = @fewest
   problem = given.without_useless(courses)
@@ -113,6 +114,7 @@ fn Search.improve(edit self, courses: [Candidate], given: Problem) -> Allocation
     }
 
     next = problem.after(courses, course, choice)
+    proof fewer_are_open(given, next, course)
     rest = @improve(courses, next)
     proof branch_is_settled(courses, problem, course, choice, next, @fewest)
     var found = rest else continue
@@ -140,6 +142,7 @@ fn Search.improve(edit self, courses: [Candidate], given: Problem) -> Allocation
 // every arrangement of the other courses. Next come the hardest to fit: large, with few places.
 fn Search.next_course(self, courses: [Candidate], problem: Problem) -> Size? {
   proved require problem.is_about(courses)
+  claim if result is some(course) { course < courses.size and problem.is_open[course] }
   claim if result is none {
     every is_open in problem.is_open { not is_open }
   }

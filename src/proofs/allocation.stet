@@ -143,3 +143,13 @@ pub proof fn branches_cover(courses: [Candidate], problem: Problem, course: Size
     }
   }
 }
+
+pub proof fn fewer_are_open(problem: Problem, next: Problem, closed: Size) {
+  require next.is_open.size == problem.is_open.size, closed < problem.is_open.size
+  require every at, is_open in next.is_open {
+    if is_open { problem.is_open[at] }
+  }
+
+  require problem.is_open[closed], not next.is_open[closed]
+  claim 0 <= next.open_count() < problem.open_count()
+}
