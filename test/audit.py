@@ -4,7 +4,7 @@ import os
 import random
 import re
 import subprocess
-from collections import namedtuple
+from collections import Counter, namedtuple
 from datetime import date, timedelta
 from decimal import Decimal
 
@@ -61,34 +61,106 @@ def run(courses, requirements, cap):
     return subprocess.run(command, check=True, stdout=subprocess.PIPE, text=True, timeout=60).stdout
 
 
+def last_day(course, requirement):
+    if not requirement.years:
+        return date.max
+    day = min(course.completed.day, 28) if course.completed.month == 2 else course.completed.day
+    return course.completed.replace(year=course.completed.year + requirement.years, day=day)
+
+
 def can_fill(course, requirement):
-    oldest = AS_OF.replace(year=AS_OF.year - requirement.years) if requirement.years else date.min
-    return course.family in requirement.families and oldest <= course.completed <= AS_OF
+    return course.family in requirement.families and course.completed <= AS_OF <= last_day(course, requirement)
+
+
+def amount(credits):
+    return f"{Decimal(credits).normalize():f}"
+
+
+def total(courses):
+    return sum(course.credits for course in courses)
+
+
+def is_transfer(course):
+    return course.school == "Away"
+
+
+def row(course):
+    note = " (transfer)" if is_transfer(course) else ""
+    return f"{course.code} {amount(course.credits)} cr {course.completed} {course.school}{note}"
+
+
+def reasons(course, requirements, cap, used, lacking):
+    """The sentences that an unused course should have, given what the report did with the rest."""
+    if course.completed > AS_OF:
+        return [f"Not yet completed on {AS_OF}."]
+    listing = [each for each in requirements if course.family in each.families]
+    if not listing:
+        return ["No requirement accepts it."]
+
+    expired = [
+        f"Expired for {each.name} after {last_day(course, each)}."
+        for each in listing
+        if not can_fill(course, each)
+    ]
+    places = [each.name for each in listing if can_fill(course, each)]
+    if not places:
+        return expired
+    if course.credits == 0:
+        return expired + ["It carries no credits."]
+    for other in used:
+        if other.family == course.family:
+            relation = "The same course" if other.code == course.code else "An equivalent"
+            return expired + [f"{relation} counts instead: {other.code} of {other.completed}."]
+    if not any(lacking[name] for name in places):
+        return expired + [f"Not needed. Already met: {'; '.join(places)}."]
+
+    transferred = total(filter(is_transfer, used + [course]))
+    assert transferred > cap, f"{course} could have helped"
+    return expired + [f"It would bring transfer credits to {amount(transferred)}, over the cap of {amount(cap)}."]
 
 
 def audit(courses, requirements, cap):
-    """Checks that the report's allocation is lawful and adds up, and returns what it leaves."""
-    summary, *sections, unused = run(courses, requirements, cap).split("\n\n")
-    by_date = {str(course.completed): course for course in courses}
-
-    def listed(section):
-        return [by_date[day] for day in re.findall(r" cr  (\S+)", section)]
+    """Reads the allocation from the report, checks that it's lawful, and works out every other
+    line from it. Returns the credits that it leaves."""
+    # Columns are padded to line up, which doesn't matter here.
+    report = re.sub(r"(?<=\S) +", " ", run(courses, requirements, cap))
+    summary, *sections, unused_section = report.split("\n\n")
+    by_row = {f"  {row(course)}": course for course in courses}
 
     assert len(sections) == len(requirements)
-    used, remaining = [], 0
+    used, lacking = [], {}
     for requirement, section in zip(requirements, sections):
-        assert section.startswith(f"{requirement.name}: ")
-        assert all(can_fill(course, requirement) for course in listed(section))
-        used += listed(section)
-        remaining += max(0, requirement.credits - sum(course.credits for course in listed(section)))
+        heading, *rows = section.split("\n")
+        placed = [by_row[line] for line in rows]
+        has = total(placed)
+        lacks = lacking[requirement.name] = max(0, requirement.credits - has)
+        status = f"{amount(lacks)} remaining" if lacks else "met"
+        expect(heading, f"{requirement.name}: {status} (needs {amount(requirement.credits)}, has {amount(has)})")
+        for course in placed:
+            assert can_fill(course, requirement), f"{course} can't fill {requirement.name}"
+            assert course.credits > 0 and has - course.credits < requirement.credits, f"{course} is spare"
+        used += placed
 
-    transferred = sum(course.credits for course in used if course.school == "Away")
+    remaining, transferred = sum(lacking.values()), total(filter(is_transfer, used))
     assert transferred <= cap
     assert len({course.family for course in used}) == len(used)
-    assert sorted(used + listed(unused)) == sorted(courses)
-    assert len(re.findall(r" cr  .*\n    \S", unused)) == len(listed(unused))
-    assert [Decimal(n) for n in re.findall(r": (\S+) of", summary)] == [remaining, transferred]
+    expect(
+        summary,
+        f"Test at Home, as of {AS_OF}\n"
+        f"Credits remaining: {amount(remaining)} of {amount(total(requirements))}\n"
+        f"Transfer credits used: {amount(transferred)} of {amount(cap)}",
+    )
+
+    unused = list((Counter(courses) - Counter(used)).elements())
+    heading, *entries = re.split(r"\n  (?=\S)", unused_section.removesuffix("\n"))
+    expect(heading, "Unused courses:" if unused else "Unused courses: none")
+    expected = [[row(course), *reasons(course, requirements, cap, used, lacking)] for course in unused]
+    expect(sorted(entry.split("\n    ") for entry in entries), sorted(expected))
     return remaining
+
+
+def expect(found, expected):
+    assert found == expected, f"found\n{found}\nbut expected\n{expected}"
 
 
 def fewest(courses, requirements, cap):
@@ -96,11 +168,11 @@ def fewest(courses, requirements, cap):
     for family in {course.family for course in courses}:
         for lacking, transferred in list(outcomes):
             for course in (course for course in courses if course.family == family):
-                total = transferred + (course.credits if course.school == "Away" else 0)
+                spent = transferred + (course.credits if is_transfer(course) else 0)
                 for at, requirement in enumerate(requirements):
-                    if total <= cap and can_fill(course, requirement):
+                    if spent <= cap and can_fill(course, requirement):
                         less = max(0, lacking[at] - course.credits)
-                        outcomes.add((lacking[:at] + (less,) + lacking[at + 1 :], total))
+                        outcomes.add((lacking[:at] + (less,) + lacking[at + 1 :], spent))
     return min(sum(lacking) for lacking, _ in outcomes)
 
 
