@@ -1,5 +1,6 @@
 #!/usr/bin/env python3
 """Runs the built program on random files, and audits each report against the spec's rules."""
+import calendar
 import os
 import random
 import re
@@ -9,14 +10,26 @@ from datetime import date, timedelta
 from decimal import Decimal
 
 Course = namedtuple("Course", "code family completed credits school")
-Requirement = namedtuple("Requirement", "name credits families years")
+Requirement = namedtuple("Requirement", "name credits families months")
+
+# Codes such as 'K7 a' and 'K7 c' are in family 7, and are equivalent. Each of `links` is the codes
+# on one `equivalent:` line, and together they join each family's codes, and no others.
+Case = namedtuple("Case", "courses requirements links cap as_of")
 
 AS_OF = date(2027, 1, 6)
 MIXES = ["3", "3 4", "1 2 3 4 5", "1.5 2.5 3 4.5", "2 2.67 3 3.33 4"]
 
+# Limits are hardest to get right around the ends of months and years, and in February.
+MONTHS = [0, 1, 1, 2, 3, 11]
+DAYS = [1, 15, 28, 29, 30, 31]
 
-def make_case(seed, course_count, requirement_count):
-    """Codes such as 'K7 a' and 'K7 c' are equivalent. No two courses have the same date."""
+# How each sentence under an unused course begins.
+REASONS = ["Not yet", "No requirement", "Expired", "It carries", "The same", "An equivalent", "Not needed", "It would"]
+reasons_seen = Counter()
+
+
+def dense_case(seed, course_count, requirement_count):
+    """Courses fit many requirements, which makes the search work hard."""
     rng = random.Random(seed)
     mix = MIXES[seed % len(MIXES)].split()
     families = range(3 * course_count)
@@ -34,42 +47,88 @@ def make_case(seed, course_count, requirement_count):
             f"R{number}",
             rng.randint(1, largest_need),
             set(rng.sample(families, int(share * len(families)))),
-            rng.choice([None, 5]),
+            rng.choice([None, 60]),
         )
         for number in range(requirement_count)
     ]
-    return courses, requirements, rng.randint(0, course_count)
+    links = []
+    for family in sorted({course.family for course in courses}):
+        links += [[f"K{family} a", f"K{family} b"], [f"k{family}c", f"k{family}b"]]
+    return Case(courses, requirements, links, rng.randint(0, course_count), AS_OF)
 
 
-def run(courses, requirements, cap):
+def edge_case(seed):
+    """Courses are repeated, worth nothing, or dated within days of a limit or the adviser's date."""
+    rng = random.Random(seed)
+    as_of = day_in_month(12 * rng.choice([1900, 2000, 2027, 2028, 9998]) + rng.choice(MONTHS), rng.choice(DAYS))
+    limits = [None, 0, *rng.sample([1, 6, 11, 12, 18, 48, 60, 1200], 2)]
+    families = range(7)
+
+    def credits():
+        return Decimal(rng.choice("0 0.01 1 2.5 2.67 3 3 4".split()))
+
+    courses = []
+    for _ in range(rng.randint(0, 12)):
+        family = rng.choice(families)
+        age = rng.choice(limits) or 0
+        completed = day_in_month(month_of(as_of) - age, as_of.day) + timedelta(rng.randint(-3, 3))
+        school = rng.choice(["Home", "HO ME", "Away", "Away"])
+        courses.append(Course(f"K{family} {rng.choice('abcde')}", family, completed, credits(), school))
+        if rng.random() < 0.1:
+            courses.append(courses[-1])
+
+    requirements = [
+        Requirement(f"R{number}", credits() + credits(), set(rng.sample(families, 4)), rng.choice(limits))
+        for number in range(rng.randint(1, 4))
+    ]
+    links = []
+    for family in families:
+        codes = [f"k{family}{letter}" for letter in rng.sample("abcde", 5)]
+        links += [codes[:3], [codes[3], rng.choice(codes[:3])], [rng.choice(codes[:4]), codes[4]]]
+    rng.shuffle(links)
+    return Case(courses, requirements, links, credits(), as_of)
+
+
+def run(case):
     with open("courses.csv", "w") as file:
         print("course,completed,credits,school", file=file)
-        for course in courses:
+        for course in case.courses:
             print(course.code, course.completed, course.credits, course.school, sep=",", file=file)
 
     with open("rules.txt", "w") as file:
-        print(f"certificate: Test\nschool: Home\ntransfer cap: {cap}", file=file)
-        for family in sorted({course.family for course in courses}):
-            print(f"equivalent: K{family} a, K{family} b\nequivalent: k{family}c, k{family}b", file=file)
-        for requirement in requirements:
+        print(f"certificate: Test\nschool: Home\ntransfer cap: {case.cap}", file=file)
+        for codes in case.links:
+            print("equivalent:", ", ".join(codes), file=file)
+        for requirement in case.requirements:
             print(f"requirement: {requirement.name}\ncredits: {requirement.credits}", file=file)
             print("courses:", ", ".join(f"K{family} a" for family in requirement.families), file=file)
-            if requirement.years:
-                print(f"within: {requirement.years} years", file=file)
+            if requirement.months is not None:
+                years, months = divmod(requirement.months, 12)
+                print("within:", f"{requirement.months} months" if months else f"{years} years", file=file)
 
-    command = [os.environ["PROGRAM"], "courses.csv", "rules.txt", "--as-of", str(AS_OF)]
+    command = [os.environ["PROGRAM"], "courses.csv", "rules.txt", "--as-of", str(case.as_of)]
     return subprocess.run(command, check=True, stdout=subprocess.PIPE, text=True, timeout=60).stdout
 
 
+def month_of(day):
+    return 12 * day.year + day.month - 1
+
+
+def day_in_month(month, day):
+    """Months are counted from the year 0. If this one is too short, gives its last day."""
+    year, earlier = divmod(month, 12)
+    return date(year, earlier + 1, min(day, calendar.monthrange(year, earlier + 1)[1]))
+
+
 def last_day(course, requirement):
-    if not requirement.years:
+    if requirement.months is None or month_of(course.completed) + requirement.months > month_of(date.max):
         return date.max
-    day = min(course.completed.day, 28) if course.completed.month == 2 else course.completed.day
-    return course.completed.replace(year=course.completed.year + requirement.years, day=day)
+    return day_in_month(month_of(course.completed) + requirement.months, course.completed.day)
 
 
-def can_fill(course, requirement):
-    return course.family in requirement.families and course.completed <= AS_OF <= last_day(course, requirement)
+def can_fill(case, course, requirement):
+    is_in_date = course.completed <= case.as_of <= last_day(course, requirement)
+    return is_in_date and course.family in requirement.families
 
 
 def amount(credits):
@@ -89,20 +148,20 @@ def row(course):
     return f"{course.code} {amount(course.credits)} cr {course.completed} {course.school}{note}"
 
 
-def reasons(course, requirements, cap, used, lacking):
+def reasons(case, course, used, lacking):
     """The sentences that an unused course should have, given what the report did with the rest."""
-    if course.completed > AS_OF:
-        return [f"Not yet completed on {AS_OF}."]
-    listing = [each for each in requirements if course.family in each.families]
+    if course.completed > case.as_of:
+        return [f"Not yet completed on {case.as_of}."]
+    listing = [each for each in case.requirements if course.family in each.families]
     if not listing:
         return ["No requirement accepts it."]
 
     expired = [
         f"Expired for {each.name} after {last_day(course, each)}."
         for each in listing
-        if not can_fill(course, each)
+        if not can_fill(case, course, each)
     ]
-    places = [each.name for each in listing if can_fill(course, each)]
+    places = [each.name for each in listing if can_fill(case, course, each)]
     if not places:
         return expired
     if course.credits == 0:
@@ -115,21 +174,21 @@ def reasons(course, requirements, cap, used, lacking):
         return expired + [f"Not needed. Already met: {'; '.join(places)}."]
 
     transferred = total(filter(is_transfer, used + [course]))
-    assert transferred > cap, f"{course} could have helped"
-    return expired + [f"It would bring transfer credits to {amount(transferred)}, over the cap of {amount(cap)}."]
+    assert transferred > case.cap, f"{course} could have helped"
+    return expired + [f"It would bring transfer credits to {amount(transferred)}, over the cap of {amount(case.cap)}."]
 
 
-def audit(courses, requirements, cap):
+def audit(case):
     """Reads the allocation from the report, checks that it's lawful, and works out every other
     line from it. Returns the credits that it leaves."""
     # Columns are padded to line up, which doesn't matter here.
-    report = re.sub(r"(?<=\S) +", " ", run(courses, requirements, cap))
+    report = re.sub(r"(?<=\S) +", " ", run(case))
     summary, *sections, unused_section = report.split("\n\n")
-    by_row = {f"  {row(course)}": course for course in courses}
+    by_row = {f"  {row(course)}": course for course in case.courses}
 
-    assert len(sections) == len(requirements)
+    assert len(sections) == len(case.requirements)
     used, lacking = [], {}
-    for requirement, section in zip(requirements, sections):
+    for requirement, section in zip(case.requirements, sections):
         heading, *rows = section.split("\n")
         placed = [by_row[line] for line in rows]
         has = total(placed)
@@ -137,25 +196,26 @@ def audit(courses, requirements, cap):
         status = f"{amount(lacks)} remaining" if lacks else "met"
         expect(heading, f"{requirement.name}: {status} (needs {amount(requirement.credits)}, has {amount(has)})")
         for course in placed:
-            assert can_fill(course, requirement), f"{course} can't fill {requirement.name}"
+            assert can_fill(case, course, requirement), f"{course} can't fill {requirement.name}"
             assert course.credits > 0 and has - course.credits < requirement.credits, f"{course} is spare"
         used += placed
 
     remaining, transferred = sum(lacking.values()), total(filter(is_transfer, used))
-    assert transferred <= cap
+    assert transferred <= case.cap
     assert len({course.family for course in used}) == len(used)
     expect(
         summary,
-        f"Test at Home, as of {AS_OF}\n"
-        f"Credits remaining: {amount(remaining)} of {amount(total(requirements))}\n"
-        f"Transfer credits used: {amount(transferred)} of {amount(cap)}",
+        f"Test at Home, as of {case.as_of}\n"
+        f"Credits remaining: {amount(remaining)} of {amount(total(case.requirements))}\n"
+        f"Transfer credits used: {amount(transferred)} of {amount(case.cap)}",
     )
 
-    unused = list((Counter(courses) - Counter(used)).elements())
+    unused = list((Counter(case.courses) - Counter(used)).elements())
     heading, *entries = re.split(r"\n  (?=\S)", unused_section.removesuffix("\n"))
     expect(heading, "Unused courses:" if unused else "Unused courses: none")
-    expected = [[row(course), *reasons(course, requirements, cap, used, lacking)] for course in unused]
+    expected = [[row(course), *reasons(case, course, used, lacking)] for course in unused]
     expect(sorted(entry.split("\n    ") for entry in entries), sorted(expected))
+    reasons_seen.update(start for start in REASONS if f"\n    {start}" in unused_section)
     return remaining
 
 
@@ -163,27 +223,35 @@ def expect(found, expected):
     assert found == expected, f"found\n{found}\nbut expected\n{expected}"
 
 
-def fewest(courses, requirements, cap):
-    outcomes = {(tuple(requirement.credits for requirement in requirements), 0)}
-    for family in {course.family for course in courses}:
+def fewest(case):
+    outcomes = {(tuple(requirement.credits for requirement in case.requirements), 0)}
+    for family in {course.family for course in case.courses}:
         for lacking, transferred in list(outcomes):
-            for course in (course for course in courses if course.family == family):
+            for course in (course for course in case.courses if course.family == family):
                 spent = transferred + (course.credits if is_transfer(course) else 0)
-                for at, requirement in enumerate(requirements):
-                    if spent <= cap and can_fill(course, requirement):
+                for at, requirement in enumerate(case.requirements):
+                    if spent <= case.cap and can_fill(case, course, requirement):
                         less = max(0, lacking[at] - course.credits)
                         outcomes.add((lacking[:at] + (less,) + lacking[at + 1 :], spent))
     return min(sum(lacking) for lacking, _ in outcomes)
 
 
 if __name__ == "__main__":
+    for seed in range(600):
+        print("edge case", seed)
+        case = edge_case(seed)
+        assert audit(case) == fewest(case)
+
+    # A sentence that the cases never call for would go unchecked.
+    assert all(reasons_seen[start] >= 20 for start in REASONS), reasons_seen
+
     for seed in range(200):
         print("small case", seed)
-        case = make_case(seed, 11, 4)
-        assert audit(*case) == fewest(*case)
+        case = dense_case(seed, 11, 4)
+        assert audit(case) == fewest(case)
 
     # These are too large for `fewest`. They show that the search finishes on long transcripts.
     for course_count, requirement_count, runs in [(40, 10, 100), (80, 16, 10), (120, 20, 3)]:
         for seed in range(runs):
             print(course_count, "courses, case", seed)
-            audit(*make_case(seed, course_count, requirement_count))
+            audit(dense_case(seed, course_count, requirement_count))

@@ -14,3 +14,11 @@ code=0
 [ "$code" = 1 ]
 [ ! -s out ]
 grep -qF "rules.txt:1: the header has no 'course' column" err
+
+# The report can't be written.
+if [ -w /dev/full ]; then
+  code=0
+  "$PROGRAM" courses.csv rules.txt --as-of 2027-01-06 > /dev/full 2> err || code=$?
+  [ "$code" = 3 ]
+  grep -qF "the output is incomplete" err
+fi
