@@ -199,7 +199,9 @@ fn Entry.code(self, text: Str) -> Name {
 
 // Two numbers suggest a missing comma, and a word that begins with a mark suggests a note.
 fn is_one_code(text: Str) -> Bool {
-  words = unicode.words(text).map(word => word.char_list())
+  words = unicode.words(text)
+    .map(word => word.char_list().filter(char => not unicode.is_default_ignorable(char)))
+    .filter(word => not word.is_empty())
   not has_stray_mark(text)
     and words.all(word => is_letter_or_digit(word[0]))
     and words.count(word => word.any(char => unicode.is_digit(char))) <= 1

@@ -134,3 +134,15 @@ test "a line can't hide behind an unusual line break" {
   expect mistake_in("{top}{core}{before}{each("\r", "\u{b}", "\u{85}", "\u{2028}")}within: 1 year")
     == "7: a line has to end with LF or CR LF"
 }
+
+test "a character that can't be seen isn't taken for the start of a note" {
+  rules = parse("{top}{core}courses: {each("\u{200b}B 1", "B \u{200e}1", "B 1 \u{200b}")}")
+  expect rules.requirements[0].listed == ["a", "b1"]
+}
+
+test "a line that can't be understood is refused by its number, wherever it is" {
+  var lines = "{top}\n# A comment\n{core}within: 1 year\n".lines()
+  at = each(0..10)
+  lines.insert(at, each("B 1, B 2", "course: B 1", ": B 1", "// A comment", "courses: B 1 # new"))
+  expect mistake_in(lines.join(each("\n", "\r\n"))).starts_with("{at + 1}: ")
+}
