@@ -60,6 +60,8 @@ pub fn Covers.new(offers: [Offer], need: Size) -> Covers {
   var list: List<Cover> = [Cover { shortfall: need, price: 0 }], steps = List<Step>()
   for at, offer in offers {
     invariant is_unbeaten(list, offers[..at], need)
+
+    // A new step only points to an older one, which is why `offers_in` ends.
     invariant are_linked_backward(steps), end_before(list, steps.size)
 
     if offer.credits == 0 { continue }

@@ -69,7 +69,6 @@ pub proof fn choice_then_rest(
 
   if choice is some(place) {
     one_more(courses, rest, whole, course, place, problem.needs.size)
-    totals_are_positive(courses, rest, problem.needs.size)
   }
 }
 

@@ -49,7 +49,6 @@ proof fn requirement_picks(
   )
 
   picks = rival.map(place => place == requirement)
-  prove every at in 0..courses.size { (picks.get(at) == true) == is_in(rival, at, requirement) }
   prove covers.picked_price(offers, picks) == prices.spent_by(courses, rival, requirement)
   prove every at in 0..courses.size {
     if is_in(rival, at, requirement) and problem.needs[requirement] > 0 {
@@ -82,7 +81,6 @@ proof fn excess_picks(
   claim achieves(list, 0, prices.unspent(rival))
 
   picks = rival.map(place => place is none)
-  prove covers.picked_price(offers, picks) == prices.unspent(rival)
   prove covers.picked_credits(offers, picks) >= 0
   prove offers.sum(offer => offer.credits)
     == range_list(0, offers.size).sum(at => offers[at].credits)
@@ -197,8 +195,6 @@ spec fn divides_all(courses: [Candidate], problem: Problem, step: Int) -> Bool {
 proof fn sum_is_multiple(amounts: [Int], step: Int) {
   require step > 0, every amount in amounts { amount % step == 0 }
   claim amounts.sum() % step == 0
-
-  sum_scaled(amounts, step, amount => amount / step, amount => amount)
 }
 
 proof fn remaining_is_multiple(courses: [Candidate], problem: Problem, rival: [Int?], step: Int) {
