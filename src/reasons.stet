@@ -2,7 +2,7 @@
 part proofs/reasons
 
 import time { Date }
-import ./allocation { Allocation, is_in, is_used }
+import ./allocation { is_used }
 import ./plan { Case, Plan, has_expired }
 import ./transcript { Course }
 

@@ -42,13 +42,6 @@ pub proof fn one_more(
   )
 }
 
-pub proof fn totals_are_positive(courses: [Candidate], allocation: [Int?], requirement_count: Int) {
-  claim transferred(courses, allocation) >= 0
-  claim every requirement in 0..requirement_count {
-    credits_in(courses, allocation, requirement) >= 0
-  }
-}
-
 // Making a choice and then following `rest` is the same as following `whole`.
 pub proof fn choice_then_rest(
   courses: [Candidate],
