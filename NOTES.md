@@ -10,6 +10,10 @@
   a code for something else, the adviser has to give that course another code in the transcript.
 - **Does a course count on the day that its time runs out?** The program says yes. With a limit of 5
   years, a course from 2022-01-06 counts on 2027-01-06, and has expired on 2027-01-07.
+- **Should the rules say more about which names are real?** Codes and schools are free text, so the
+  program can only refuse what looks like a comment or a missing comma (README.md lists those). It
+  takes `Biology Chemistry`, `A1/A2`, `A 2 new`, `Home (ours)` and `Home #2` each for one name, which
+  then matches nothing. A fixed form for codes, or a list of known schools, would close that.
 
 ## Rules that must always hold
 1. No lawful allocation leaves the student less to study than the one that's shown.
@@ -28,6 +32,9 @@
 - A course that's too old for one requirement can still fill another.
 - Of several best allocations, the same files always give the same one, and no requirement in it has
   a course that it could spare. There's no preference for home courses or recent ones.
+- An unused course is given each requirement that it has expired for, and then one reason for the
+  rest, which is the first that applies of: no credits, an equivalent counts, already met, the cap.
+  One that's dated after the adviser's date is only told that.
 - Two requirements can't have the same name.
 - Characters that can't be seen, such as a zero-width space, are ignored when names are compared.
 - A line ends with LF or CR LF. Any other line break in the rules is refused, and so is one inside

@@ -90,9 +90,12 @@ two decimals.
 A name that's misread would match nothing, so these are refused in the rules:
 
 - A comment after a value. A `#` is part of a name only as in `C# 101` or `Elective #2`.
-- A code or a school with `;`, `|` or `//` in it, or in quotes.
+- A code or a school with `;`, `|` or `//` in it, or that begins with `"`.
 - A code with two numbers, as in `A 1 or A 2`, or with a word that begins with a mark, as in
   `A 2 (new)`. If that really is one code, write it without the spaces, and it will still match.
+
+A typo, or a note that looks like part of a name, as in `school: Home (ours)`, can't be told from
+one. If a report has "(transfer)" or "No requirement accepts it" where it shouldn't, check the names.
 
 A course counts whole, toward one requirement. A transfer that counts uses all of its credits from
 the cap, even if its requirement needs fewer. NOTES.md has the other choices that the spec left open.
@@ -104,24 +107,37 @@ courses fit many requirements, 40 courses took under half a second, and 80 up to
 unlucky case can take much longer than others of its size.
 
 ## What's proved, and what's tested
-These are proved for all courses, rules and dates, of the plan that's worked out from them
-(`best_plan` in src/plan.stet, and `why_unused` in src/reasons.stet):
+The proofs start from the courses and the rules' lines once they've been read, and stop at the plan
+and its reasons, before those are written as text. For all courses, rules and dates:
 
 - No allocation that follows the rules leaves fewer credits.
+- Two codes are treated as equivalent just when a chain of `equivalent:` lines links them.
 - No course counts twice, and of several repeated or equivalent courses, at most one counts.
-- A course only counts toward a requirement that accepts it, and never if it has expired for that
-  requirement or is dated after the adviser's date.
+- A course only counts toward a requirement that lists it or an equivalent, and never if it has
+  expired for that requirement or is dated after the adviser's date.
 - Transfer credit stays within the cap.
-- The credits remaining and the transfer credits used are just what the allocation comes to.
-- Each reason that's given for an unused course is true.
+- What each requirement lacks, and the transfer credits used, are just what the allocation comes to.
+- No requirement is given a course that it could spare.
+- Every unused course has a reason, each reason is true, and together they account for every
+  requirement that lists the course. The cap is only blamed for a course that would otherwise have
+  left less to study.
+- The search ends.
 
-That every unused course has a reason is checked on every run, and so is arithmetic overflow. The
-program would stop rather than print a wrong report.
+The claims are on `best_plan` in src/plan.stet, `why_unused` in src/reasons.stet, and the types
+`Equivalents` and `Certificate`.
 
-These are only tested: reading the two files, which includes matching names and merging
-`equivalent:` lines; turning the plan into the report's text; that no requirement is given a course
-that it could spare; and that the search finishes, and how soon. The tests also compare the search
-with slow models, and test/audit.py checks the built program's reports on random files.
+The search isn't proved never to crash. Overflow, indexes and its two `panic` lines in src/bound.stet
+are checked on every run, so a bug there would stop the program, and not give a wrong report.
+
+These are only tested:
+
+- Reading the two files. That includes refusing bad lines, which codes a line holds, and when two
+  spellings are the same code or school.
+- Writing the report, with its sums, such as each requirement's "needs" and "has", and the sentence
+  for each reason. test/audit.py runs the built program on random files and dates. It checks that
+  each allocation is lawful, works out every other line of the report for itself, and on small cases
+  compares the credits remaining with a slow model's.
+- The command line, the exit codes, and how soon the search ends.
 
 ## How it works
 src/search.stet decides one course at a time, by branch and bound. At each step, src/relaxation.stet
