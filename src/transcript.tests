@@ -41,3 +41,14 @@ test "stray quotes can't make two rows into one name" {
 test "a column that's ignored may have line breaks" {
   expect parse("note,{header}\"two\nlines\",A,2024-01-01,3,X\n").size == 1
 }
+
+test "ditto marks in a column that's ignored can't hide a row" {
+  rows = "A,2024-01-01,3,X,evening\nB,2024-01-01,3,X,\"\nC,2024-01-01,3,X,\"\n"
+  expect mistake_in("course,completed,credits,school,note\n{rows}")
+    == "3: a quote here takes in another row"
+}
+
+test "rows can't hide in the header, behind an unusual line break" {
+  expect mistake_in("course,completed,credits,school,note\u{2028}A,2024-01-01,3,X,evening")
+    == "1: a line has to end with LF or CR LF"
+}
