@@ -1,3 +1,5 @@
+import random
+
 const header = "course,completed,credits,school\n"
 
 fn mistake_in(text: Str) -> Text {
@@ -51,4 +53,37 @@ test "ditto marks in a column that's ignored can't hide a row" {
 test "rows can't hide in the header, behind an unusual line break" {
   expect mistake_in("course,completed,credits,school,note\u{2028}A,2024-01-01,3,X,evening")
     == "1: a line has to end with LF or CR LF"
+}
+
+// Writes a row for each code, with a note that's drawn from these. The columns are in any order.
+fn with_notes(seed: u64, codes: [Text], notes: [Str], line_end: Str) -> Text {
+  var rng = random.new(seed), order: List<Size> = [0, 1, 2, 3, 4]
+  rng.shuffle(edit order)
+  var rows: List<List<Text>> = [["course", "completed", "credits", "school", "note"]]
+  for code in codes {
+    rows.push([code, "2024-01-01", "3", "X", notes[rng.below(notes.size)]])
+  }
+
+  rows.map(cells => order.map(at => cells[at]).join(",")).join(line_end)
+}
+
+test "every row becomes a course, or the file is refused" (seed: u64) {
+  codes = List.filled_by(each(1, 4), at => "A {at}")
+  notes = ["", "evening", "\"", "\"Intro", "Vinyl 12\"", "\"two\nlines\""]
+  line_end = each("\n", "\r\n", "\r", "\u{c}", "\u{85}", "\u{2028}")
+  courses = parse(with_notes(seed, codes, notes, line_end)) catch _ { return }
+  expect courses.map(course => course.code.text) == codes
+}
+
+test "notes that are properly quoted cost no row" (seed: u64) {
+  codes = List.filled_by(4, at => "A {at}")
+  notes = [
+    "",
+    "\"\"\"\"",
+    "\"Debits, credits, ledgers,\njournals, and so on\"",
+    "\"Passed, by exam, on\r\n2024-01-01\"",
+    "\"Sat on 2023-12-01, 2023-12-08, 2023-12-15, 2024-01-01, and passed\"",
+  ]
+  courses = parse(with_notes(seed, codes, notes, each("\n", "\r\n")))
+  expect courses.map(course => course.code.text) == codes
 }
