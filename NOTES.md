@@ -38,4 +38,6 @@
 - Two requirements can't have the same name.
 - Characters that can't be seen, such as a zero-width space, are ignored when names are compared.
 - A line ends with LF or CR LF. Any other line break in the rules is refused, and so is one inside
-  a course's code or school in the transcript.
+  a course's code or school in the transcript, or in its header unless it's a quoted LF or CR LF.
+- A transcript's other columns may have notes of several lines. But one with a date in it and a whole
+  row's commas is refused, since stray quotes may have made it out of other rows.

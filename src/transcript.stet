@@ -2,7 +2,7 @@
 import csv
 import time { Date }
 import unicode
-import ./fields { Credits, Mistake, Name, read_credits, read_name }
+import ./fields { Credits, Mistake, Name, has_line_break, read_credits, read_name }
 
 pub data Course { code: Name, completed: Date, credits: Credits, school: Name }
 
@@ -16,17 +16,40 @@ pub fn parse(text: Str) -> List<Course> {
 
 fn read_rows(text: Str) -> List<Course> {
   var reader = csv.named_reader(text, ','), courses = List<Course>()
+  read_header(edit reader)
+  while reader.next() {
+    // Spreadsheets save an empty row as commas alone.
+    if reader.row.all(cell => cell.is_blank()) { continue }
+    courses.push(read_course(reader))
+    check_quotes(reader.row, reader.line)
+  }
+
+  courses
+}
+
+fn read_header(edit reader: csv.Reader) {
+  // A heading may be wrapped. But if rows ended at another break, they'd all pass for headings.
+  if reader.names.any(name => name.lines().any(part => has_line_break(part))) {
+    fail Mistake { line: reader.line, message: "a line has to end with LF or CR LF" }
+  }
+
+  check_quotes(reader.names, reader.line)
   reader.rename_columns(name => unicode.name_key(name))
   if columns.first_where(column => not reader.names.has(column)) is some(missing) {
     fail Mistake { line: reader.line, message: "the header has no '{missing}' column" }
   }
+}
 
-  while reader.next() {
-    // Spreadsheets save an empty row as commas alone.
-    if not reader.row.all(cell => cell.is_blank()) { courses.push(read_course(reader)) }
+// Two stray quotes, such as ditto marks, make one cell of all that's between them. That's valid
+// CSV, but unlike a note of several lines, it has a whole row's commas with a date among them.
+fn check_quotes(row: [Text], line: Int) {
+  for cell in row {
+    has_date = cell.lines()
+      .any(part => part.split(',').any(text => Date.parse(unicode.trim(text)) is not none))
+    if cell.has('\n') and cell.count(",") >= row.size - 1 and has_date {
+      fail Mistake { line, message: "a quote here takes in another row" }
+    }
   }
-
-  courses
 }
 
 fn read_course(reader: csv.Reader) -> Course {
