@@ -51,3 +51,14 @@ test "a transfer uses all of its credits from the cap" {
   expect best_plan(case_of(["A,2020-01-01,4,Away"], rules)).transferred == 400
   expect best_plan(case_of(["A,2020-01-01,4.01,Away"], rules)).allocation == [none]
 }
+
+test "a course from home isn't a transfer because an editor curled an apostrophe" {
+  rules = certificate.parse("certificate: Test\nschool: St. Mary’s\ntransfer cap: 0\n{core}")
+  case = Case { ..case_of(["A,2020-01-01,3,St. Mary's"], core), certificate: rules }
+  expect best_plan(case) == Plan { allocation: [0], lacking: [600], transferred: 0 }
+}
+
+test "a code that's pasted with another kind of hyphen is the same code" {
+  rules = "requirement: Core\ncredits: 3\ncourses: BIO\u{2011}101"
+  expect best_plan(case_of(["BIO-101,2020-01-01,3,Home"], rules)).allocation == [0]
+}
