@@ -37,6 +37,7 @@
   One that's dated after the adviser's date is only told that.
 - Two requirements can't have the same name.
 - Characters that can't be seen, such as a zero-width space, are ignored when names are compared.
+  Curly quotes match straight ones, and a dash or a minus sign matches a hyphen.
 - A line ends with LF or CR LF. Any other line break in the rules is refused, and so is one inside
   a course's code or school in the transcript, or in its header unless it's a quoted LF or CR LF.
 - A transcript's other columns may have notes of several lines. But one with a date in it and a whole

@@ -171,7 +171,7 @@ fn Entry.credits(self) -> Credits { read_credits(@value, @line) }
 // nothing, and the report would be wrong with no sign of why.
 fn Entry.school(self) -> Name {
   school = @name()
-  if has_stray_mark(school.text) or school.text.starts_with("\"") {
+  if has_stray_mark(school.text) or school.key.starts_with("\"") {
     fail @mistake("expected one school's name and nothing else, but found '{school.text}'")
   }
 

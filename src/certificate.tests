@@ -99,7 +99,7 @@ test "a list is refused if an item could be two courses, or a course and a note"
 }
 
 test "a school is refused if it has a note or quotes" {
-  school = each("Home; ours", "Home // ours", "Home | Away", "\"Home\"")
+  school = each("Home; ours", "Home // ours", "Home | Away", "\"Home\"", "“Home”")
   expect mistake_in("certificate: Books\nschool: {school}\ntransfer cap: 6\n{core}")
     == "2: expected one school's name and nothing else, but found '{school}'"
 }

@@ -27,17 +27,31 @@ pub fn read_credits(text: Str, line: Int) -> Credits {
   }
 }
 
-// The key ignores case, spaces and characters that can't be seen, so "MATH 101" is "math101".
-// `what` is for the message.
+// The key ignores case, spaces, characters that can't be seen, and the style of a quote or a dash.
+// So "MATH 101" is "math101". `what` is for the message.
 pub fn read_name(text: Str, what: Str, line: Int) -> Name {
   if has_line_break(text) {
     fail Mistake { line, message: "{what} has a line break in it" }
   }
 
-  visible = unicode.split_where(text, char => char.is_space() or unicode.is_default_ignorable(char))
-  key = unicode.name_key(visible.join(""))
+  var visible = ""
+  for char in text.chars {
+    if not char.is_space() and not unicode.is_default_ignorable(char) {
+      visible.push_char(keyboard_form(char))
+    }
+  }
+
+  key = unicode.name_key(visible)
   if key.is_empty() { fail Mistake { line, message: "{what} is blank" } }
   Name { text: unicode.words(text).join(" "), key }
+}
+
+// Editors and web pages put these in place of the marks that were typed.
+table keyboard_form(char: Char) -> Char {
+  '\u{2018}' or '\u{2019}' or '\u{2bc}' => '\''
+  '\u{201c}' or '\u{201d}'              => '"'
+  '\u{2010}'..='\u{2014}' or '\u{2212}' => '-'
+  else                                  => char
 }
 
 // An editor may show a new line at any of these, so what follows mustn't pass for more of this one.
