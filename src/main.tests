@@ -63,3 +63,17 @@ test "a reader that goes away ends the tool with 141" with scenarios {
     expect process.wait_for_exit(1m) == 141
   })
 }
+
+test "a list that's worded as in a catalog doesn't lose a course unseen" with scenarios {
+  with_tool(() => {
+    write_file("rules", example_rules.replace("CIS 110, BUS 120", "CIS 110, or BUS 120"))
+    expect run_command(usual).stdout.contains("'or BUS 120' in the rules")
+  })
+}
+
+test "a note after the school doesn't make every course a transfer unseen" with scenarios {
+  with_tool(() => {
+    write_file("rules", example_rules.replace("Riverside College", "Riverside College (ours)"))
+    expect run_command(usual).stdout.contains("'Riverside College (ours)' in the rules")
+  })
+}
