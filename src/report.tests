@@ -1,6 +1,9 @@
 // The example in examples/ shows the rest of the report.
+import random
 import ./cases { case_of }
+import ./certificate
 import ./plan { best_plan }
+import ./transcript
 
 fn report_for(rows: [Str]) -> Text {
   case = case_of(rows, "requirement: Core\ncredits: 3\ncourses: A, B, C")
@@ -52,4 +55,52 @@ test "a transfer that's over the cap says by how much" {
 
 test "a name can't control the terminal" {
   expect not report_for(["\u{1b}[2J,2020-01-01,3,Home"]).contains("\u{1b}")
+}
+
+// Each of these names makes a difference to the credits remaining, wherever it's written.
+const names: List<Text> = [
+  "Home Tech", "Home Tech", "BIO 1", "BIO 1", "ART 2", "ART 2", "Drawing", "Drawing",
+]
+
+fn report_with(written: [Text]) -> Text {
+  case = Case {
+    ..case_of([], "requirement: Core\ncredits: 3\ncourses: A"),
+    courses: transcript.parse(
+      "course,completed,credits,school\n{written[2]},2020-01-01,3,{written[0]}\n"
+        + "{written[4]},2020-01-01,1,Home Tech\n{written[6]},2020-01-01,2,Home Tech\n"
+    ),
+    certificate: certificate.parse(
+      "certificate: Test\nschool: {written[1]}\ntransfer cap: 0\n"
+        + "equivalent: {written[5]}, {written[7]}\n"
+        + "requirement: Core\ncredits: 9\ncourses: {written[3]}, ART 2"
+    ),
+  }
+
+  render(case, best_plan(case))
+}
+
+// A word, or any mark on the keyboard, with or without spaces.
+fn stray_text(edit rng: random.Rng) -> Text {
+  words = ["or", "and", "one of", "(ours)", "new", "only", "/ CHEM 7", "，CHEM 7", "†", "“"]
+  marks = `!"#$%&'()*+-./:;<=>?@[\]^_{|}~`.char_list()
+  gap = if rng.below(2) == 0 { " " } else { "" }
+  match rng.below(3) {
+    0 => ""
+    1 => " {words[rng.below(words.size)]} "
+    else => "{gap}{marks[rng.below(marks.size)]}{gap}"
+  }
+}
+
+test "stray text around a name is refused, makes no difference, or is pointed out" (seed: u64) {
+  var rng = random.new(seed), written = copy names
+  at = each(0..names.size)
+  written[at] = "{stray_text(edit rng)}{names[at]}{stray_text(edit rng)}"
+  report = report_with(written) catch _ { return }
+  expect report.contains("Credits remaining: 4 of 9")
+    or report.contains("'{unicode.words(written[at]).join(" ")}' in the ")
+}
+
+test "names that match aren't pointed out" {
+  report = report_with(names)
+  expect report.contains("Credits remaining: 4 of 9") and not report.contains("' in the ")
 }
