@@ -10,10 +10,11 @@
   a code for something else, the adviser has to give that course another code in the transcript.
 - **Does a course count on the day that its time runs out?** The program says yes. With a limit of 5
   years, a course from 2022-01-06 counts on 2027-01-06, and has expired on 2027-01-07.
-- **Should the rules say more about which names are real?** Codes and schools are free text, so the
-  program can only refuse what looks like a comment or a missing comma (README.md lists those). It
-  takes `Biology Chemistry`, `A1/A2`, `A 2 new`, `Home (ours)` and `Home #2` each for one name, which
-  then matches nothing. A fixed form for codes, or a list of known schools, would close that.
+- **Should the rules say more about which names are real?** Codes and schools are free text. The
+  program refuses what looks like a comment or a missing comma, and points out names that look
+  alike, though it still counts them as different. A typo (`ACT 101`), an abbreviation (`RC`) or a
+  range (`MATH 100-199`) matches nothing, with no warning. On an `equivalent:` line, a typo can let
+  both courses count. A catalog of real codes and schools would close that.
 
 ## Rules that must always hold
 1. No lawful allocation leaves the student less to study than the one that's shown.
@@ -42,3 +43,5 @@
   a course's code or school in the transcript, or in its header unless it's a quoted LF or CR LF.
 - A transcript's other columns may have notes of several lines. But one with a date in it and a whole
   row's commas is refused, since stray quotes may have made it out of other rows.
+- Codes that look alike aren't pointed out if the student took both, or if the requirement or the
+  `equivalent:` line covers both. Names that look alike don't change the exit code.

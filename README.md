@@ -94,8 +94,18 @@ A name that's misread would match nothing, so these are refused in the rules:
 - A code with two numbers, as in `A 1 or A 2`, or with a word that begins with a mark, as in
   `A 2 (new)`. If that really is one code, write it without the spaces, and it will still match.
 
-A typo, or a note that looks like part of a name, as in `school: Home (ours)`, can't be told from
-one. If a report has "(transfer)" or "No requirement accepts it" where it shouldn't, check the names.
+Other stray text, as in `or BUS 120` or `Home (ours)`, can't be told from part of a name. So where
+a name in one file has all the words and numbers of a name in the other, and yet doesn't match it,
+the report says so under its totals. If they're meant to be the same, mend the file and run it again.
+
+```
+Check these names. They look alike, but were taken as different:
+  'or BUS 120' in the rules, and 'BUS 120' in the courses
+```
+
+It leaves out a pair that's in one file together, such as a course and its lab. It won't find a typo
+or an abbreviation, and there are no ranges or wildcards. If a report has "(transfer)" or
+"No requirement accepts it" where it shouldn't, check the names.
 
 A course counts whole, toward one requirement. A transfer that counts uses all of its credits from
 the cap, even if its requirement needs fewer. NOTES.md has the other choices that the spec left open.
@@ -132,7 +142,7 @@ are checked on every run, so a bug there would stop the program, and not give a 
 These are only tested:
 
 - Reading the two files. That includes refusing bad lines, which codes a line holds, and when two
-  spellings are the same code or school.
+  spellings are the same code or school, or look alike.
 - Writing the report, with its sums, such as each requirement's "needs" and "has", and the sentence
   for each reason. test/audit.py runs the built program on random files and dates. It checks that
   each allocation is lawful, works out every other line of the report for itself, and on small cases

@@ -9,13 +9,14 @@ pub type Certificate {
   pub readonly transfer_cap: Credits,
   pub readonly requirements: List<Requirement>,
   pub readonly equivalents: Equivalents,
+  pub readonly equivalent_codes: List<List<Name>>,  // These are the lines as they were written.
 }
   claim every requirement in @requirements { requirement.agrees_with(@equivalents) }
 
 pub data Requirement {
   title: Name,
   credits: Credits,
-  listed: List<Text>,   // These are the keys of the codes on its `courses:` lines.
+  listed: List<Name>,   // These are the codes on its `courses:` lines.
   accepted: Set<Text>,  // These are their identities, for looking a course up.
   max_age_months: Months?,
 }
@@ -30,7 +31,7 @@ pub spec fn Requirement.agrees_with(self, equivalents: Equivalents) -> Bool {
 
 pub spec fn Requirement.lists_equivalent(self, lines: [List<Text>], code: Text) -> Bool {
   opaque
-  any listed in @listed { are_equivalent(lines, listed, code) }
+  any listed in @listed { are_equivalent(lines, listed.key, code) }
 }
 
 // Dates have four-digit years, so no course can be older than this.
@@ -71,7 +72,8 @@ pub fn parse(text: Str) -> Certificate {
   title = general.one(:certificate).name()
   school = general.one(:school).school()
   transfer_cap = general.one(:transfer_cap).credits()
-  equivalents = Equivalents.new(general.all(:equivalent).map(entry => entry.equivalent_keys()))
+  equivalent_codes = general.all(:equivalent).map(entry => entry.equivalent_codes())
+  equivalents = Equivalents.new(equivalent_codes.map(codes => codes.map(code => code.key)))
   if sections.is_empty() { fail general.missing(:requirement) }
 
   var requirements = List<Requirement>(), titles = Set<Text>()
@@ -84,7 +86,7 @@ pub fn parse(text: Str) -> Certificate {
     requirements.push(requirement)
   }
 
-  Certificate { title, school, transfer_cap, requirements, equivalents }
+  Certificate { title, school, transfer_cap, requirements, equivalents, equivalent_codes }
 }
 
 fn read_entries(text: Str) -> List<Entry> {
@@ -138,11 +140,11 @@ fn read_requirement(section: Section, equivalents: Equivalents) -> Requirement {
 
   title = section.one(:requirement).name()
   credits = section.one(:credits).credits()
-  var listed = List<Text>(), max_age_months: Months? = none
-  for entry in section.all(:courses) { listed.append(entry.keys()) }
+  var listed = List<Name>(), max_age_months: Months? = none
+  for entry in section.all(:courses) { listed.append(entry.codes()) }
   if listed.is_empty() { fail section.missing(:courses) }
   if section.at_most_one(:recency) is some(entry) { max_age_months = entry.months() }
-  accepted = Set.of(listed.map(code => equivalents.identity(code)))
+  accepted = Set.of(listed.map(code => equivalents.identity(code.key)))
   Requirement { title, credits, listed, accepted, max_age_months }
 }
 
@@ -168,7 +170,7 @@ fn Entry.name(self) -> Name { read_name(@value, "the {@label.text}'s name", @lin
 fn Entry.credits(self) -> Credits { read_credits(@value, @line) }
 
 // A school or a code is compared with the transcript's. With anything stray in it, it would match
-// nothing, and the report would be wrong with no sign of why.
+// nothing. What's surely stray is refused here, and the report points out what only may be.
 fn Entry.school(self) -> Name {
   school = @name()
   if has_stray_mark(school.text) or school.key.starts_with("\"") {
@@ -178,14 +180,14 @@ fn Entry.school(self) -> Name {
   school
 }
 
-fn Entry.keys(self) -> List<Text> { @value.split(',').map(text => @code(text).key) }
+fn Entry.codes(self) -> List<Name> { @value.split(',').map(text => @code(text)) }
 
-fn Entry.equivalent_keys(self) -> List<Text> {
+fn Entry.equivalent_codes(self) -> List<Name> {
   if not @value.has(',') {
     fail @mistake("expected two or more courses, with commas between")
   }
 
-  @keys()
+  @codes()
 }
 
 fn Entry.code(self, text: Str) -> Name {

@@ -10,6 +10,8 @@ fn Certificate.identify(self, code: Str) -> Text {
   @equivalents.identity(read_name(code, "it", 0).key)
 }
 
+fn Requirement.listed_keys(self) -> List<Text> { @listed.map(code => code.key) }
+
 test "reads every kind of line" {
   rules = parse(
     "\u{feff}# A comment\r\n{top}\r\nRequirement: Code: Part 1\r\n  credits: 4.5\n"
@@ -19,7 +21,7 @@ test "reads every kind of line" {
   [first, second] = rules.requirements else panic("expected two requirements")
   expect first.title.text == "Code: Part 1" and first.credits == 4.5
   expect first.accepted.keys() == ["c#101", "cs2", "cs3"]
-  expect first.listed == ["c#101", "cs2", "cs3"] and second.listed == ["a"]
+  expect first.listed_keys() == ["c#101", "cs2", "cs3"] and second.listed_keys() == ["a"]
   expect rules.equivalents.lines == [["b", "a"]]
   expect first.max_age_months == 24 and second.max_age_months is none
   expect second.accepted.has(rules.identify("b"))
@@ -137,7 +139,7 @@ test "a line can't hide behind an unusual line break" {
 
 test "a character that can't be seen isn't taken for the start of a note" {
   rules = parse("{top}{core}courses: {each("\u{200b}B 1", "B \u{200e}1", "B 1 \u{200b}")}")
-  expect rules.requirements[0].listed == ["a", "b1"]
+  expect rules.requirements[0].listed_keys() == ["a", "b1"]
 }
 
 test "a line that can't be understood is refused by its number, wherever it is" {

@@ -2,6 +2,7 @@
 import printf
 import unicode
 import ./fields { Amount }
+import ./lookalikes { find_lookalikes }
 import ./plan { Case, Plan }
 import ./reasons { Reason, why_unused }
 import ./transcript { Course }
@@ -17,6 +18,7 @@ pub fn render(case: Case, plan: Plan) -> Text {
     "Transfer credits used: {amount(plan.transferred)} of {amount(rules.transfer_cap.units)}",
   ]
 
+  lines.append(lookalike_lines(case))
   rows = course_rows(case)
   for at in 0..rules.requirements.size {
     lines.push("")
@@ -31,6 +33,15 @@ pub fn render(case: Case, plan: Plan) -> Text {
 }
 
 fn amount(hundredths: Int) -> Text { Amount.units(hundredths).text().without_trailing_zeros() }
+
+fn lookalike_lines(case: Case) -> List<Text> {
+  pairs = find_lookalikes(case)
+    .map(pair => "  '{pair.in_rules}' in the rules, and '{pair.in_courses}' in the courses")
+  if pairs.is_empty() { return [] }
+
+  heading: List<Text> = ["", "Check these names. They look alike, but were taken as different:"]
+  heading + pairs
+}
 
 // One line for each course, with columns that line up across the whole report.
 fn course_rows(case: Case) -> List<Text> {

@@ -53,6 +53,14 @@ test "a transfer that's over the cap says by how much" {
   )
 }
 
+test "names that look alike are pointed out under the totals" {
+  expect report_for(["A*,2020-01-01,3,Home"]).contains(
+    "Transfer credits used: 0 of 4\n\n"
+      + "Check these names. They look alike, but were taken as different:\n"
+      + "  'A' in the rules, and 'A*' in the courses\n\nCore: "
+  )
+}
+
 test "a name can't control the terminal" {
   expect not report_for(["\u{1b}[2J,2020-01-01,3,Home"]).contains("\u{1b}")
 }

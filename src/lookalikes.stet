@@ -1,0 +1,50 @@
+// Finds names in the two files that don't match, but may have been meant to. Names are free text,
+// so only the adviser can tell "or BIO 101", which is a slip, from "BIO 101 L", which is a course.
+import unicode
+import ./fields { Name }
+import ./plan { Case }
+
+pub data Lookalike { in_rules: Text, in_courses: Text }
+
+pub fn find_lookalikes(case: Case) -> List<Lookalike> {
+  rules = case.certificate
+  var found = Set<Lookalike>()
+  transfers = case.courses.filter(course => case.is_transfer(course))
+  add_pairs(edit found, [rules.school], transfers.map(course => course.school))
+
+  // A code that's in both files is a real one.
+  taken = Set.of(case.courses.map(course => course.code.key))
+  for codes in rules.equivalent_codes + rules.requirements.map(requirement => requirement.listed) {
+    covered = Set.of(codes.map(code => rules.equivalents.identity(code.key)))
+    left_out = case.courses.filter(course => not covered.has(case.identity(course)))
+    unmatched = codes.filter(code => not taken.has(code.key))
+    add_pairs(edit found, unmatched, left_out.map(course => course.code))
+  }
+
+  found.keys()
+}
+
+// Two names look alike if one has all of the other's words and numbers.
+fn add_pairs(edit found: Set<Lookalike>, in_rules: [Name], in_courses: [Name]) {
+  others = Map.of(in_courses, name => (name.text, words_and_numbers(name)))
+  for name in in_rules {
+    parts = words_and_numbers(name)
+    for other, other_parts in others {
+      if includes(parts, other_parts) or includes(other_parts, parts) {
+        found.add(Lookalike { in_rules: name.text, in_courses: other })
+      }
+    }
+  }
+}
+
+fn includes(parts: [Text], others: [Text]) -> Bool {
+  not others.is_empty() and others.all(other => parts.has(other))
+}
+
+// "Bio-101L" has "bio", "101" and "l".
+fn words_and_numbers(name: Name) -> List<Text> {
+  text = unicode.name_key(unicode.nfkc(name.text))
+  words = unicode.split_where(text, char => not unicode.is_letter(char))
+  numbers = unicode.split_where(text, char => not unicode.is_digit(char))
+  (words + numbers).filter(part => not part.is_empty()).map(part => Text(part))
+}
