@@ -92,3 +92,26 @@ test "a small knot among many easy courses doesn't stall the search" {
 
   expect sample.score(solve(sample.courses, sample.needs, sample.cap)) == knot().fewest()
 }
+
+// The cap is just what's needed, and the fourth requirement's courses can't make exactly 4 credits.
+test "transfers in thirds of a credit don't stall the search" {
+  departments: List<(List<Size>, List<Size>)> = [
+    ([0, 1, 6, 7], [133, 133, 267, 267, 300, 300, 300, 333]),
+    ([0, 6, 7], [100, 100, 133, 200, 267, 300, 300, 300, 300, 333]),
+    ([1, 7], [133, 133, 200, 300, 333]),
+    ([2, 4, 7], [100, 100, 267, 267, 333, 333, 400, 400]),
+    ([2, 5, 7], [133, 200, 300, 300, 333]),
+    ([3, 7], [133, 200, 300, 333]),
+    ([4, 7], [100, 133]),
+    ([5, 7], [100, 133, 200, 267, 300, 300, 300, 400]),
+  ]
+  var sample = Sample { courses: [], needs: [1200, 400, 400, 400, 400, 1200, 1200, 800], cap: 6000 }
+  for (places, sizes) in departments {
+    fits = List.filled_by(8, requirement => places.has(requirement))
+    for credits in sizes {
+      sample.courses.push(transfer(sample.courses.size, credits, fits))
+    }
+  }
+
+  expect sample.score(solve(sample.courses, sample.needs, sample.cap)) == 33
+}
