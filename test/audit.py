@@ -57,6 +57,21 @@ def dense_case(seed, course_count, requirement_count):
     return Case(courses, requirements, links, rng.randint(0, course_count), AS_OF)
 
 
+def converted_case(seed):
+    """Credits from a school with quarters come in thirds. Each requirement takes the courses of a
+    department or two, and the cap is about what they need, so no credit can be wasted."""
+    rng = random.Random(seed)
+    needs = [rng.choice([4, 4, 8, 12]) for _ in range(8)]
+    sizes = "1 1.33 2 2.67 3 3 3.33 4".split()
+    courses = [Course(f"K{family} a", family, AS_OF, Decimal(rng.choice(sizes)), "Away") for family in range(48)]
+    departments = [set(range(first, 48, 8)) for first in range(8)]
+    requirements = [
+        Requirement(f"R{number}", need, departments[number].union(*rng.sample(departments, need // 5)), None)
+        for number, need in enumerate(needs)
+    ]
+    return Case(courses, requirements, [], sum(needs), AS_OF)
+
+
 def edge_case(seed):
     """Courses are repeated, worth nothing, or dated within days of a limit or the adviser's date."""
     rng = random.Random(seed)
@@ -255,3 +270,7 @@ if __name__ == "__main__":
         for seed in range(runs):
             print(course_count, "courses, case", seed)
             audit(dense_case(seed, course_count, requirement_count))
+
+    for seed in range(100):
+        print("converted case", seed)
+        audit(converted_case(seed))
