@@ -1,13 +1,13 @@
 // A floor under the credits that any allocation leaves, by Lagrangian relaxation.
 //
 // Put a price on each course, and let every requirement buy whichever courses suit it, as if it
-// were alone. It pays for those, and for each credit that it still lacks. A real allocation costs
-// the requirements at least that much, and there's a limit to what it can spend on courses, so the
-// rest has to be credits lacking. That holds for any prices. Good ones just give a higher floor.
+// were alone. There's a limit to what a real allocation can spend on courses. So it leaves no fewer
+// credits than the requirements lack when they share that much money as well as they can. That
+// holds for any prices. Good ones just give a higher floor.
 part proofs/bound
 
 import ./allocation { Allocation, Candidate, Problem, credits_in, is_in, is_used }
-import ./covers { Cover, Covers, Offer, achieves }
+import ./covers { Cover, Covers, Offer, achieves, sums }
 
 // This is the price of lacking a hundredth of a credit. It's large so that prices can be whole.
 pub const lack_price = 65_536
@@ -40,33 +40,24 @@ pub spec fn Prices.unspent(self, allocation: [Int?]) -> Int {
   range_list(0, @transfers.size).sum(at => if is_used(allocation, at) { 0 } else { @transfers[at] })
 }
 
-pub fn floor(courses: [Candidate], problem: Problem, prices: Prices) -> Int {
+// `limit` is what the caller has to beat, so no work goes into raising the floor above it.
+pub fn floor(courses: [Candidate], problem: Problem, prices: Prices, limit: Int) -> Int {
   proved require problem.is_about(courses)
   require prices.are_for(courses)
   claim problem.cannot_beat(courses, result)
 
-  var least_cost = 0
-  for requirement in 0..problem.needs.size {
-    invariant every rival: Allocation {
-      if problem.allows(courses, rival) {
-        least_cost <= cost_up_to(courses, problem, prices, rival, requirement)
-      }
-    }
-
-    covers = requirement_covers(courses, problem, prices, requirement)
-    least_cost += cost(cheapest(covers))
-  }
-
+  options =
+    List.filled_by(problem.needs.size, at => requirement_covers(courses, problem, prices, at))
   unspent = cheapest_complete(excess_covers(courses, problem, prices)).price
   most_spent = prices.groups.sum() + prices.transfers.sum() - unspent
-  step = common_step(courses, problem)
-  least = (least_cost - most_spent).ceil_div(lack_price)
+  least = least_shortfall(options, Budget { shortfall: limit - 1, price: most_spent })
   prove every rival: Allocation {
     if problem.allows(courses, rival) { least <= problem.remaining(courses, rival) }
   } by {
-    total_cost(courses, problem, prices, rival)
+    rival_outlays(courses, problem, prices, rival, options)
   }
 
+  step = common_step(courses, problem)
   rounded = least.ceil_div(step) * step
   prove every rival: Allocation {
     if problem.allows(courses, rival) { rounded <= problem.remaining(courses, rival) }
@@ -76,6 +67,78 @@ pub fn floor(courses: [Candidate], problem: Problem, prices: Prices) -> Int {
   }
 
   rounded
+}
+
+// The most that the requirements may lack, and pay, between them.
+type Budget { shortfall: Int, price: Int }
+
+// Whether the cover could be part of a choice within the budget, if the rest costs at least `rest`.
+fn Budget.has_room(self, cover: Cover, rest: Int) -> Bool {
+  cover.shortfall <= @shortfall
+    and cover.price <= @price
+    and cost(cover) + rest <= @shortfall * lack_price + @price
+}
+
+// Courses have few sizes as a rule, and so few covers. With longer lists than this, adding them up
+// takes longer than it saves. That can only lower the floor, and never change an answer.
+const max_covers = 200
+
+// The least that the requirements lack with one cover each, or just over the budget if none fit it.
+// Blending covers is quicker, but can give a floor of 0.25 where credits come in thirds, and the
+// search would then try every allocation for one that leaves less than 0.33.
+fn least_shortfall(options: [Covers], budget: Budget) -> Int {
+  claim every outlays: List<Outlay> {
+    if are_matched(options, outlays) and paid(outlays) <= budget.price { result <= lacked(outlays) }
+  }
+
+  least_costs = options.map(covers => cost(cheapest(covers)))
+  var totals: List<Cover> = [Cover.of_nothing()]
+  for at, covers in options {
+    invariant every outlays: List<Outlay> {
+      if budget.allows(options, outlays) {
+        achieves(totals, lacked(outlays[..at]), paid(outlays[..at]))
+      }
+    }
+
+    earlier = least_costs[..at].sum()
+    later = least_costs[at + 1..].sum()
+    usable = covers.list.filter(cover => budget.has_room(cover, earlier + later))
+    if max(totals.size, usable.size) > max_covers {
+      return blended_shortfall(options, budget.price)
+    }
+
+    all = sums(totals, usable)
+    next = all.filter(total => budget.has_room(total, later))
+    prove every outlays: List<Outlay> {
+      if budget.allows(options, outlays) {
+        achieves(next, lacked(outlays[..at + 1]), paid(outlays[..at + 1]))
+      }
+    } by {
+      split_at(options, least_costs, outlays, at)
+    }
+
+    totals = next
+  }
+
+  totals.map(total => Int(total.shortfall)).min() else (budget.shortfall + 1)
+}
+
+// Each requirement pays for its courses and for what it lacks. What isn't money has to be lack.
+fn blended_shortfall(options: [Covers], money: Int) -> Int {
+  claim every outlays: List<Outlay> {
+    if are_matched(options, outlays) and paid(outlays) <= money { result <= lacked(outlays) }
+  }
+
+  least_costs = options.map(covers => cost(cheapest(covers)))
+  prove every outlays: List<Outlay> {
+    if are_matched(options, outlays) {
+      least_costs.sum() <= lacked(outlays) * lack_price + paid(outlays)
+    }
+  } by {
+    total_cost(outlays, least_costs)
+  }
+
+  (least_costs.sum() - money).ceil_div(lack_price)
 }
 
 // The ways for one requirement to buy courses.

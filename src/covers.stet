@@ -88,6 +88,32 @@ pub fn Covers.offers_in(self, cover: Cover) -> List<Size> {
   offers
 }
 
+pub fn Cover.of_nothing() -> Cover { Cover { shortfall: 0, price: 0 } }
+
+// The best totals of a cover from each list. They don't record their offers.
+pub fn sums(first: [Cover], second: [Cover]) -> List<Cover> {
+  claim every b in second {
+    every a in first {
+      achieves(result, a.shortfall + b.shortfall, a.price + b.price)
+    }
+  }
+
+  var totals = List<Cover>()
+  for done, b in second {
+    invariant every earlier in second[..done] {
+      every a in first {
+        achieves(totals, a.shortfall + earlier.shortfall, a.price + earlier.price)
+      }
+    }
+
+    with_b =
+      first.map(a => Cover { shortfall: a.shortfall + b.shortfall, price: a.price + b.price })
+    totals = merged(totals, with_b)
+  }
+
+  totals
+}
+
 fn extended(list: [Cover], offer: Offer, at: Size, edit steps: List<Step>) -> List<Cover> {
   proved require are_linked_backward(steps), end_before(list, steps.size)
   claim is_extension(result, list, offer)

@@ -6,7 +6,7 @@ fn alike(count: Size, is_transfer: Bool, fits: [Bool]) -> List<Candidate> {
 
 fn advised_floor(courses: [Candidate], needs: [Size], cap: Size) -> Int {
   problem = Problem.new(courses, needs, cap)
-  bound.floor(courses, problem, advise(courses, problem).prices)
+  bound.floor(courses, problem, advise(courses, problem).prices, needs.sum())
 }
 
 test "the prices show the credits that are lost by overshooting" {

@@ -97,7 +97,7 @@ fn Search.improve(edit self, courses: [Candidate], given: Problem) -> Allocation
     return best
   }
 
-  floor = bound.floor(courses, problem, advice.prices)
+  floor = bound.floor(courses, problem, advice.prices, @fewest)
   if floor >= @fewest {
     @settled.add(problem)
     return best

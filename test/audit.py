@@ -72,6 +72,18 @@ def converted_case(seed):
     return Case(courses, requirements, [], sum(needs), AS_OF)
 
 
+def hours_case(seed):
+    """Amounts are large and all different, so hardly any two sets of courses have the same total."""
+    rng = random.Random(seed)
+    courses = [
+        Course(f"K{family} a", family, AS_OF, Decimal(rng.randint(3000, 30000)) / 100, rng.choice(["Home", "Away"]))
+        for family in range(24)
+    ]
+    need = round(total(courses) / 4)
+    requirements = [Requirement(f"R{number}", need, set(rng.sample(range(24), 18)), None) for number in range(4)]
+    return Case(courses, requirements, [], need, AS_OF)
+
+
 def edge_case(seed):
     """Courses are repeated, worth nothing, or dated within days of a limit or the adviser's date."""
     rng = random.Random(seed)
@@ -274,3 +286,7 @@ if __name__ == "__main__":
     for seed in range(100):
         print("converted case", seed)
         audit(converted_case(seed))
+
+    for seed in range(10):
+        print("hours case", seed)
+        audit(hours_case(seed))

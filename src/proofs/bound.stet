@@ -1,25 +1,70 @@
 part of bound
 
-// What an allocation costs the first `count` requirements, for credits lacking and for courses.
-spec fn cost_up_to(
-  courses: [Candidate],
-  problem: Problem,
-  prices: Prices,
-  rival: [Int?],
-  count: Int,
-) -> Int {
-  range_list(0, count).sum(at => cost_for(courses, problem, prices, rival, at))
+// What one requirement lacks, and pays for its courses.
+spec data Outlay { shortfall: Int, price: Int }
+
+spec fn lacked(outlays: [Outlay]) -> Int { outlays.sum(outlay => outlay.shortfall) }
+spec fn paid(outlays: [Outlay]) -> Int { outlays.sum(outlay => outlay.price) }
+
+// Whether each requirement has a cover that's as good as its outlay.
+spec fn are_matched(options: [Covers], outlays: [Outlay]) -> Bool {
+  outlays.size == options.size and every at, outlay in outlays {
+    outlay.shortfall >= 0 and achieves(options[at].list, outlay.shortfall, outlay.price)
+  }
 }
 
-spec fn cost_for(
+spec fn Budget.allows(self, options: [Covers], outlays: [Outlay]) -> Bool {
+  are_matched(options, outlays) and lacked(outlays) <= @shortfall and paid(outlays) <= @price
+}
+
+spec fn cost_at_least(outlays: [Outlay], least_costs: [Int]) -> Bool {
+  outlays.size == least_costs.size and every at, outlay in outlays {
+    outlay.shortfall >= 0
+      and outlay.price >= 0
+      and least_costs[at] <= outlay.shortfall * lack_price + outlay.price
+  }
+}
+
+proof fn total_cost(outlays: [Outlay], least_costs: [Int]) {
+  require cost_at_least(outlays, least_costs)
+  claim lacked(outlays) >= 0, paid(outlays) >= 0
+  claim least_costs.sum() <= lacked(outlays) * lack_price + paid(outlays)
+}
+
+// The requirements before and after one take at least their least costs from the budget.
+proof fn split_at(options: [Covers], least_costs: [Int], outlays: [Outlay], at: Size) {
+  require are_matched(options, outlays), at < options.size, least_costs.size == options.size
+  require every place, covers in options {
+    every cover in covers.list {
+      least_costs[place] <= cover.shortfall * lack_price + cover.price
+    }
+  }
+
+  spec before = outlays[..at]
+  spec after = outlays[at + 1..]
+  claim lacked(outlays[..at + 1]) == lacked(before) + outlays[at].shortfall
+  claim paid(outlays[..at + 1]) == paid(before) + outlays[at].price
+  claim lacked(outlays) == lacked(outlays[..at + 1]) + lacked(after)
+  claim paid(outlays) == paid(outlays[..at + 1]) + paid(after)
+  claim lacked(before) >= 0, paid(before) >= 0, lacked(after) >= 0, paid(after) >= 0
+  claim least_costs[..at].sum() <= lacked(before) * lack_price + paid(before)
+  claim least_costs[at + 1..].sum() <= lacked(after) * lack_price + paid(after)
+
+  prove cost_at_least(outlays, least_costs)
+  total_cost(before, least_costs[..at])
+  total_cost(after, least_costs[at + 1..])
+}
+
+spec fn outlays_of(
   courses: [Candidate],
   problem: Problem,
   prices: Prices,
   rival: [Int?],
-  at: Int,
-) -> Int {
-  max((problem.needs.get(at) else 0) - credits_in(courses, rival, at), 0) * lack_price
-    + prices.spent_by(courses, rival, at)
+) -> List<Outlay> {
+  range_list(0, problem.needs.size).map(at => Outlay {
+    shortfall: max(problem.needs[at] - credits_in(courses, rival, at), 0),
+    price: prices.spent_by(courses, rival, at),
+  })
 }
 
 // The courses that an allocation gives a requirement are one way to pick from its offers.
@@ -158,19 +203,32 @@ proof fn total_spent(courses: [Candidate], problem: Problem, prices: Prices, riv
   )
 }
 
-proof fn total_cost(courses: [Candidate], problem: Problem, prices: Prices, rival: [Int?]) {
+// A real allocation is one way for the requirements to share the money.
+proof fn rival_outlays(
+  courses: [Candidate],
+  problem: Problem,
+  prices: Prices,
+  rival: [Int?],
+  options: [Covers],
+) {
   require problem.allows(courses, rival), prices.are_for(courses)
-  claim cost_up_to(courses, problem, prices, rival, problem.needs.size)
-    <= problem.remaining(courses, rival) * lack_price
-      + prices.groups.sum()
-      + prices.transfers.sum()
-      - prices.unspent(rival)
+  require options.size == problem.needs.size,
+    every at, covers in options {
+      achieves(
+        covers.list,
+        problem.needs[at] - credits_in(courses, rival, at),
+        prices.spent_by(courses, rival, at),
+      )
+    }
+
+  spec outlays = outlays_of(courses, problem, prices, rival)
+  claim are_matched(options, outlays), lacked(outlays) == problem.remaining(courses, rival)
+  claim paid(outlays) <= prices.groups.sum() + prices.transfers.sum() - prices.unspent(rival)
 
   total_spent(courses, problem, prices, rival)
   groups_are_paid_once(courses, problem, prices.groups, rival, courses.size)
-  prove cost_up_to(courses, problem, prices, rival, problem.needs.size)
-    == problem.remaining(courses, rival) * lack_price
-      + range_list(0, problem.needs.size).sum(place => prices.spent_by(courses, rival, place))
+  prove paid(outlays)
+    == range_list(0, problem.needs.size).sum(place => prices.spent_by(courses, rival, place))
   prove prices.transfers.sum() == range_list(0, courses.size).sum(at => prices.transfers[at])
   prove range_list(0, courses.size)
         .sum(at => if is_used(rival, at) { prices.of(courses, at) } else { 0 })
