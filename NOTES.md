@@ -15,6 +15,14 @@
   alike, though it still counts them as different. A typo (`ACT 101`), an abbreviation (`RC`) or a
   range (`MATH 100-199`) matches nothing, with no warning. On an `equivalent:` line, a typo can let
   both courses count. A catalog of real codes and schools would close that.
+- **Should a long search stop early?** The program says no, since the spec asks for the fewest
+  credits. So a rare transcript of ordinary size keeps the adviser waiting for minutes, with no sign
+  of progress. It could stop at a time limit, and show its best so far, marked as perhaps not the best.
+- **Should a failed course be refused?** The program ignores a grade column, so a row with an F or a
+  W counts in full, and the student is told that she has less to study than she does. README.md says
+  to leave such rows out. To do more, the program would have to be told which grades pass.
+- **May a requirement have its own transfer cap?** The program says no. If the only `transfer cap:`
+  line is indented under a requirement, it still applies to the whole certificate.
 
 ## Rules that must always hold
 1. No lawful allocation leaves the student less to study than the one that's shown.

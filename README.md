@@ -111,10 +111,13 @@ A course counts whole, toward one requirement. A transfer that counts uses all o
 the cap, even if its requirement needs fewer. NOTES.md has the other choices that the spec left open.
 
 ## How long it takes
-The search is exact, and always runs until it has the best allocation. On random cases in which
-courses fit many requirements, 40 courses took under half a second, and 80 up to three seconds. At
-200 it took up to half a minute, and at 400 often over a minute. The problem is NP-hard, so an
-unlucky case can take much longer than others of its size.
+The search is exact, and always runs until it has the best allocation. It prints nothing until then.
+On random cases in which courses fit many requirements, up to 80 courses nearly always took a second
+or less. At 200 it often took half a minute or more, and at 400 over a minute.
+
+The problem is NP-hard, and a few cases in a thousand take far longer than others of their size. One
+with 40 courses took six minutes, and one with 30 was stopped after ten. The slow ones had credits
+such as 2.67, or hours of many different sizes, and requirements that could only just be filled.
 
 ## What's proved, and what's tested
 The proofs start from the courses and the rules' lines once they've been read, and stop at the plan
