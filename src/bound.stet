@@ -63,7 +63,6 @@ pub fn floor(courses: [Candidate], problem: Problem, prices: Prices, limit: Int)
     if problem.allows(courses, rival) { rounded <= problem.remaining(courses, rival) }
   } by {
     remaining_is_multiple(courses, problem, rival, step)
-    rounding_up(least, problem.remaining(courses, rival), step)
   }
 
   rounded
@@ -130,14 +129,6 @@ fn blended_shortfall(options: [Covers], money: Int) -> Int {
   }
 
   least_costs = options.map(covers => cost(cheapest(covers)))
-  prove every outlays: List<Outlay> {
-    if are_matched(options, outlays) {
-      least_costs.sum() <= lacked(outlays) * lack_price + paid(outlays)
-    }
-  } by {
-    total_cost(outlays, least_costs)
-  }
-
   (least_costs.sum() - money).ceil_div(lack_price)
 }
 

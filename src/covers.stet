@@ -99,13 +99,7 @@ pub fn sums(first: [Cover], second: [Cover]) -> List<Cover> {
   }
 
   var totals = List<Cover>()
-  for done, b in second {
-    invariant every earlier in second[..done] {
-      every a in first {
-        achieves(totals, a.shortfall + earlier.shortfall, a.price + earlier.price)
-      }
-    }
-
+  for b in second {
     with_b =
       first.map(a => Cover { shortfall: a.shortfall + b.shortfall, price: a.price + b.price })
     totals = merged(totals, with_b)

@@ -25,12 +25,6 @@ spec fn cost_at_least(outlays: [Outlay], least_costs: [Int]) -> Bool {
   }
 }
 
-proof fn total_cost(outlays: [Outlay], least_costs: [Int]) {
-  require cost_at_least(outlays, least_costs)
-  claim lacked(outlays) >= 0, paid(outlays) >= 0
-  claim least_costs.sum() <= lacked(outlays) * lack_price + paid(outlays)
-}
-
 // The requirements before and after one take at least their least costs from the budget.
 proof fn split_at(options: [Covers], least_costs: [Int], outlays: [Outlay], at: Size) {
   require are_matched(options, outlays), at < options.size, least_costs.size == options.size
@@ -51,8 +45,6 @@ proof fn split_at(options: [Covers], least_costs: [Int], outlays: [Outlay], at: 
   claim least_costs[at + 1..].sum() <= lacked(after) * lack_price + paid(after)
 
   prove cost_at_least(outlays, least_costs)
-  total_cost(before, least_costs[..at])
-  total_cost(after, least_costs[at + 1..])
 }
 
 spec fn outlays_of(
@@ -227,8 +219,6 @@ proof fn rival_outlays(
 
   total_spent(courses, problem, prices, rival)
   groups_are_paid_once(courses, problem, prices.groups, rival, courses.size)
-  prove paid(outlays)
-    == range_list(0, problem.needs.size).sum(place => prices.spent_by(courses, rival, place))
   prove prices.transfers.sum() == range_list(0, courses.size).sum(at => prices.transfers[at])
   prove range_list(0, courses.size)
         .sum(at => if is_used(rival, at) { prices.of(courses, at) } else { 0 })
@@ -270,9 +260,4 @@ proof fn remaining_is_multiple(courses: [Candidate], problem: Problem, rival: [I
   shortfalls = range_list(0, problem.needs.size)
     .map(at => max(problem.needs[at] - credits_in(courses, rival, at), 0))
   sum_is_multiple(shortfalls, step)
-}
-
-proof fn rounding_up(least: Int, multiple: Int, step: Int) {
-  require step > 0, multiple % step == 0, least <= multiple
-  claim least.ceil_div(step) * step <= multiple
 }
