@@ -1,20 +1,6 @@
 # Notes
 
 ## Open questions about the spec
-- **May part of a course transfer?** The program says no, which never promises a student more than a
-  registrar would grant. A transfer course that counts uses all of its credits from the cap, even if
-  its requirement needs fewer. So a 4-credit course can't count with 3 credits of the cap left.
-- **May a course's spare credits go to a second requirement?** The program says no, since no course
-  counts twice. A 4-credit course in a 3-credit requirement loses a credit.
-- **Does a code mean the same course at every school?** The program says yes. If another school uses
-  a code for something else, the adviser has to give that course another code in the transcript.
-- **Does a course count on the day that its time runs out?** The program says yes. With a limit of 5
-  years, a course from 2022-01-06 counts on 2027-01-06, and has expired on 2027-01-07.
-- **Should the rules say more about which names are real?** Codes and schools are free text. The
-  program refuses what looks like a comment or a missing comma, and points out names that look
-  alike, though it still counts them as different. A typo (`ACT 101`), an abbreviation (`RC`) or a
-  range (`MATH 100-199`) matches nothing, with no warning. On an `equivalent:` line, a typo can let
-  both courses count. A catalog of real codes and schools would close that.
 - **Should a long search stop early?** The program says no, since the spec asks for the fewest
   credits. So a rare transcript of ordinary size keeps the adviser waiting for minutes, with no sign
   of progress. It could stop at a time limit, and show its best so far, marked as perhaps not the best.
@@ -35,7 +21,12 @@
 7. A line that can't be understood is refused by its number, and never skipped or guessed at.
 
 ## Other rules
-- Two rows with the same code are the same course, so only one of them counts.
+- A transfer counts whole against the cap, so a 4-credit course can't count with 3 of the cap left.
+- Spare credits don't go to a second requirement. A 4-credit course in a 3-credit one loses a credit.
+- A code means the same course at every school, so of two rows with one code, only one counts.
+- Codes and schools are free text, with no catalog.
+- A course counts on the day that its time runs out. With a limit of 5 years, a course from
+  2022-01-06 counts on 2027-01-06, and has expired on 2027-01-07.
 - A course that's dated after the adviser's date doesn't count.
 - If a time limit ends in a month that's too short for the day, it ends on that month's last day.
 - A course that's too old for one requirement can still fill another.

@@ -105,7 +105,8 @@ Check these names. They look alike, but were taken as different:
 
 It leaves out a pair that's in one file together, such as a course and its lab. It won't find a typo
 or an abbreviation, and there are no ranges or wildcards. If a report has "(transfer)" or
-"No requirement accepts it" where it shouldn't, check the names.
+"No requirement accepts it" where it shouldn't, check the names. On an `equivalent:` line, a typo can
+let both courses count.
 
 A course counts whole, toward one requirement. A transfer that counts uses all of its credits from
 the cap, even if its requirement needs fewer. NOTES.md has the other choices that the spec left open.
