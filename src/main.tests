@@ -16,6 +16,14 @@ fn refusal(exit_code: u8, message: Str) -> CommandResult {
   CommandResult { exit_code, stderr: "credit-mapper: {message}\n" }
 }
 
+fn check_run(courses: Str, rules: Str, expected: CommandResult) {
+  with_tool(() => {
+    write_file("courses", courses)
+    write_file("rules", rules)
+    expect run_command(usual) == expected
+  })
+}
+
 test "the example" with scenarios {
   with_tool(() => {
     expect run_command(usual) == CommandResult { stdout: example_report }
@@ -76,4 +84,166 @@ test "a note after the school doesn't make every course a transfer unseen" with 
     write_file("rules", example_rules.replace("Riverside College", "Riverside College (ours)"))
     expect run_command(usual).stdout.contains("'Riverside College (ours)' in the rules")
   })
+}
+
+test "a course that was failed or dropped doesn't count" with scenarios {
+  courses = """
+    course,completed,credits,school,grade
+    ACCT 101,2023-05-12,4,Home,F
+    ACCT 101,2024-05-10,3,Home,B
+    ENG 101,2024-05-10,3,Home,W
+    """
+  rules = """
+    certificate: Test
+    school: Home
+    transfer cap: 6
+    requirement: Accounting
+    credits: 4
+    courses: ACCT 101
+    requirement: Writing
+    credits: 3
+    courses: ENG 101
+    """
+  stdout = """
+    Test at Home, as of 2027-01-06
+    Credits remaining: 4 of 7
+    Transfer credits used: 0 of 6
+
+    Accounting: 1 remaining (needs 4, has 3)
+      ACCT 101  3 cr  2024-05-10  Home
+
+    Writing: 3 remaining (needs 3, has 0)
+
+    Unused courses:
+      ACCT 101  4 cr  2023-05-12  Home
+        Its grade, F, earns no credit.
+      ENG 101   3 cr  2024-05-10  Home
+        Its grade, W, earns no credit.
+
+    """
+  check_run(courses, rules, CommandResult { stdout })
+}
+
+test "a grade may be blank, padded or in lower case" with scenarios {
+  courses = """
+    course,completed,credits,school,Grade
+    BUS 101,2023-05-12,3,Home,d-
+    BUS 102,2023-05-12,3,Home,
+    BUS 103,2023-05-12,3,Away, Tr\u{20}
+    BUS 104,2023-05-12,3,Home,P
+    BUS 105,2023-05-12,3,Home,au
+    """
+  rules = """
+    certificate: Test
+    school: Home
+    transfer cap: 6
+    requirement: Business
+    credits: 15
+    courses: BUS 101, BUS 102, BUS 103, BUS 104, BUS 105
+    """
+  stdout = """
+    Test at Home, as of 2027-01-06
+    Credits remaining: 3 of 15
+    Transfer credits used: 3 of 6
+
+    Business: 3 remaining (needs 15, has 12)
+      BUS 101  3 cr  2023-05-12  Home
+      BUS 102  3 cr  2023-05-12  Home
+      BUS 103  3 cr  2023-05-12  Away (transfer)
+      BUS 104  3 cr  2023-05-12  Home
+
+    Unused courses:
+      BUS 105  3 cr  2023-05-12  Home
+        Its grade, AU, earns no credit.
+
+    """
+  check_run(courses, rules, CommandResult { stdout })
+}
+
+test "a failed course doesn't keep its equivalent from counting" with scenarios {
+  courses = """
+    course,completed,credits,school,grade
+    MATH 101,2025-05-09,4,Home,F
+    MTH 110,2019-06-07,3,Away,C+
+    """
+  rules = """
+    certificate: Test
+    school: Home
+    transfer cap: 3
+    equivalent: MATH 101, MTH 110
+    requirement: Math
+    credits: 4
+    courses: MATH 101
+    """
+  stdout = """
+    Test at Home, as of 2027-01-06
+    Credits remaining: 1 of 4
+    Transfer credits used: 3 of 3
+
+    Math: 1 remaining (needs 4, has 3)
+      MTH 110   3 cr  2019-06-07  Away (transfer)
+
+    Unused courses:
+      MATH 101  4 cr  2025-05-09  Home
+        Its grade, F, earns no credit.
+
+    """
+  check_run(courses, rules, CommandResult { stdout })
+}
+
+test "a grade is the only reason given, unless the course isn't yet completed" with scenarios {
+  courses = """
+    course,completed,credits,school,grade
+    CIS 110,2019-12-13,3,Home,F
+    ART 100,2020-05-08,0,Home,NC
+    CIS 120,2027-05-07,3,Home,IP
+    CIS 110,2020-12-11,3,Home,A
+    """
+  rules = """
+    certificate: Test
+    school: Home
+    transfer cap: 6
+    requirement: Software
+    credits: 3
+    courses: CIS 110, CIS 120
+    within: 3 years
+    """
+  stdout = """
+    Test at Home, as of 2027-01-06
+    Credits remaining: 3 of 3
+    Transfer credits used: 0 of 6
+
+    Software: 3 remaining (needs 3, has 0)
+
+    Unused courses:
+      CIS 110  3 cr  2019-12-13  Home
+        Its grade, F, earns no credit.
+      ART 100  0 cr  2020-05-08  Home
+        Its grade, NC, earns no credit.
+      CIS 120  3 cr  2027-05-07  Home
+        Not yet completed on 2027-01-06.
+      CIS 110  3 cr  2020-12-11  Home
+        Expired for Software after 2023-12-11.
+
+    """
+  check_run(courses, rules, CommandResult { stdout })
+}
+
+test "an unknown grade is refused by its line" with scenarios {
+  courses = """
+    course,grade,completed,credits,school
+    ACCT 101,B,2023-05-12,3,Home
+    ACCT 102,55,2024-05-10,3,Home
+    """
+  rules = """
+    certificate: Test
+    school: Home
+    transfer cap: 6
+    requirement: Accounting
+    credits: 6
+    courses: ACCT 101, ACCT 102
+    """
+  message = "courses:3: expected a blank or one of the grades A+, A, A-, B+, B, B-, C+, C, C-, "
+    + "D+, D, D-, P, S, CR, TR, F, W, WF, WP, I, IP, NP, NC, U, AU, but found '55'"
+  check_run(courses, rules, refusal(1, message))
 }
