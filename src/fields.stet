@@ -27,9 +27,16 @@ pub fn read_credits(text: Str, line: Int) -> Credits {
   }
 }
 
-// The key ignores case, spaces, characters that can't be seen, and the style of a quote or a dash.
-// So "MATH 101" is "math101". `what` is for the message.
+// `what` is for the message.
 pub fn read_name(text: Str, what: Str, line: Int) -> Name {
+  key = read_key(text, what, line)
+  if key.is_empty() { fail Mistake { line, message: "{what} is blank" } }
+  Name { text: unicode.words(text).join(" "), key }
+}
+
+// A key ignores case, spaces, characters that can't be seen, and the style of a quote or a dash.
+// So "MATH 101" is "math101".
+pub fn read_key(text: Str, what: Str, line: Int) -> Text {
   if has_line_break(text) {
     fail Mistake { line, message: "{what} has a line break in it" }
   }
@@ -41,9 +48,7 @@ pub fn read_name(text: Str, what: Str, line: Int) -> Name {
     }
   }
 
-  key = unicode.name_key(visible)
-  if key.is_empty() { fail Mistake { line, message: "{what} is blank" } }
-  Name { text: unicode.words(text).join(" "), key }
+  unicode.name_key(visible)
 }
 
 // Editors and web pages put these in place of the marks that were typed.

@@ -12,7 +12,7 @@ import ./transcript
 // Assigns a student's past courses to a certificate's requirements, so that the least study
 // remains.
 data Options {
-  courses: cli.File,  // a CSV file with the columns course, completed, credits and school
+  courses: cli.File,  // a CSV file of course, completed, credits, school and, optionally, grade
   rules: cli.File,    // the certificate's rules
   as_of: time.Date,   // the day on which expiry is judged, as YYYY-MM-DD
 }

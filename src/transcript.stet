@@ -3,10 +3,11 @@ import csv
 import time { Date }
 import unicode
 import ./fields { Credits, Mistake, Name, has_line_break, read_credits, read_name }
+import ./grades { Grade, read_grade }
 
-pub data Course { code: Name, completed: Date, credits: Credits, school: Name }
+pub data Course { code: Name, completed: Date, credits: Credits, school: Name, grade: Grade }
 
-const columns: List<Text> = ["course", "completed", "credits", "school"]
+const required_columns: List<Text> = ["course", "completed", "credits", "school"]
 
 pub fn parse(text: Str) -> List<Course> {
   read_rows(text) catch csv.ParseError(e) {
@@ -35,7 +36,7 @@ fn read_header(edit reader: csv.Reader) {
 
   check_quotes(reader.names, reader.line)
   reader.rename_columns(name => unicode.name_key(name))
-  if columns.first_where(column => not reader.names.has(column)) is some(missing) {
+  if required_columns.first_where(column => not reader.names.has(column)) is some(missing) {
     fail Mistake { line: reader.line, message: "the header has no '{missing}' column" }
   }
 }
@@ -59,6 +60,7 @@ fn read_course(reader: csv.Reader) -> Course {
     completed: read_date(cell(reader, "completed"), line),
     credits: read_credits(cell(reader, "credits"), line),
     school: read_name(cell(reader, "school"), "the school", line),
+    grade: if reader.names.has("grade") { read_grade(cell(reader, "grade"), line) } else { :blank },
   }
 }
 

@@ -17,6 +17,14 @@ test "reads a spreadsheet's export, with its columns in any order" {
   expect "{course.completed}" == "2024-02-29"
 }
 
+test "grades are read if there's a column for them, whose heading matches as the others do" {
+  rows = "f,A,2024-01-01,3,X\n,B,2024-01-01,3,X\n"
+  expect parse("{each("grade", " GRADE ")},{header}{rows}").map(course => course.grade)
+    == [:f, :blank]
+  expect parse("note,{header}{rows}").map(course => course.grade) == [:blank, :blank]
+  expect parse("grade,Grade,{header}") fails Mistake { line: 1, .. }
+}
+
 test "a student may have no courses" { expect parse(header).is_empty() }
 
 test "a mistake is refused with its line" {
