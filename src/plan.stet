@@ -50,7 +50,12 @@ pub spec fn Case.is_listed(self, requirement: Requirement, course: Course) -> Bo
 pub spec fn Case.may_count(self, requirement: Requirement, course: Course) -> Bool {
   @is_listed(requirement, course)
     and course.completed <= @as_of
+    and not earns_no_credit(course)
     and not has_expired(course, requirement, @as_of)
+}
+
+pub spec fn earns_no_credit(course: Course) -> Bool {
+  course.grade is :f | :w | :wf | :wp | :i | :ip | :np | :nc | :u | :au
 }
 
 pub spec fn has_expired(course: Course, requirement: Requirement, day: Date) -> Bool {
@@ -96,6 +101,11 @@ pub spec fn Case.is_best(self, plan: Plan) -> Bool {
 pub fn best_plan(case: Case) -> Plan {
   claim terminates
   claim case.is_lawful(result.allocation)
+
+  // The student is never given credit for a course that she didn't pass.
+  claim every at, course in case.courses {
+    if earns_no_credit(course) { not is_used(result.allocation, at) }
+  }
 
   // However equivalence is defined, two courses with one code, or on one line, never both count.
   claim every a, first in case.courses {

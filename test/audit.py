@@ -9,7 +9,7 @@ from collections import Counter, namedtuple
 from datetime import date, timedelta
 from decimal import Decimal
 
-Course = namedtuple("Course", "code family completed credits school")
+Course = namedtuple("Course", "code family completed credits school grade", defaults=[""])
 Requirement = namedtuple("Requirement", "name credits families months")
 
 # Codes such as 'K7 a' and 'K7 c' are in family 7, and are equivalent. Each of `links` is the codes
@@ -18,13 +18,18 @@ Case = namedtuple("Case", "courses requirements links cap as_of")
 
 AS_OF = date(2027, 1, 6)
 MIXES = ["3", "3 4", "1 2 3 4 5", "1.5 2.5 3 4.5", "2 2.67 3 3.33 4"]
+PASSING = ["", "P", "S", "CR", "TR"] + [letter + sign for letter in "ABCD" for sign in ["", "+", "-"]]
+NO_CREDIT = "F W WF WP I IP NP NC U AU".split()
 
 # Limits are hardest to get right around the ends of months and years, and in February.
 MONTHS = [0, 1, 1, 2, 3, 11]
 DAYS = [1, 15, 28, 29, 30, 31]
 
 # How each sentence under an unused course begins.
-REASONS = ["Not yet", "No requirement", "Expired", "It carries", "The same", "An equivalent", "Not needed", "It would"]
+REASONS = [
+    "Not yet", "Its grade", "No requirement", "Expired", "It carries",
+    "The same", "An equivalent", "Not needed", "It would",
+]
 reasons_seen = Counter()
 
 
@@ -116,11 +121,25 @@ def edge_case(seed):
     return Case(courses, requirements, links, credits(), as_of)
 
 
+def graded_case(seed):
+    """A third of the courses earn no credit, and some of those look just like a row that passed."""
+    rng = random.Random(seed)
+    case = edge_case(seed)
+    passing = {course: rng.choice(PASSING) for course in case.courses}
+    courses = [
+        course._replace(grade=rng.choice(NO_CREDIT) if rng.random() < 1 / 3 else passing[course])
+        for course in case.courses
+    ]
+    return case._replace(courses=courses)
+
+
 def run(case):
+    columns = 5 if any(course.grade for course in case.courses) else 4
     with open("courses.csv", "w") as file:
-        print("course,completed,credits,school", file=file)
+        print(*["course", "completed", "credits", "school", "grade"][:columns], sep=",", file=file)
         for course in case.courses:
-            print(course.code, course.completed, course.credits, course.school, sep=",", file=file)
+            cells = [course.code, course.completed, course.credits, course.school, course.grade.title()]
+            print(*cells[:columns], sep=",", file=file)
 
     with open("rules.txt", "w") as file:
         print(f"certificate: Test\nschool: Home\ntransfer cap: {case.cap}", file=file)
@@ -155,7 +174,7 @@ def last_day(course, requirement):
 
 def can_fill(case, course, requirement):
     is_in_date = course.completed <= case.as_of <= last_day(course, requirement)
-    return is_in_date and course.family in requirement.families
+    return is_in_date and course.grade in PASSING and course.family in requirement.families
 
 
 def amount(credits):
@@ -179,6 +198,8 @@ def reasons(case, course, used, lacking):
     """The sentences that an unused course should have, given what the report did with the rest."""
     if course.completed > case.as_of:
         return [f"Not yet completed on {case.as_of}."]
+    if course.grade in NO_CREDIT:
+        return [f"Its grade, {course.grade}, earns no credit."]
     listing = [each for each in case.requirements if course.family in each.families]
     if not listing:
         return ["No requirement accepts it."]
@@ -211,7 +232,10 @@ def audit(case):
     # Columns are padded to line up, which doesn't matter here.
     report = re.sub(r"(?<=\S) +", " ", run(case))
     summary, *sections, unused_section = report.split("\n\n")
-    by_row = {f"  {row(course)}": course for course in case.courses}
+
+    # A row doesn't show its grade. Of two that look the same, the one that counts must have passed.
+    passed_last = sorted(case.courses, key=lambda course: course.grade in PASSING)
+    by_row = {f"  {row(course)}": course for course in passed_last}
 
     assert len(sections) == len(case.requirements)
     used, lacking = [], {}
@@ -267,6 +291,11 @@ if __name__ == "__main__":
     for seed in range(600):
         print("edge case", seed)
         case = edge_case(seed)
+        assert audit(case) == fewest(case)
+
+    for seed in range(300):
+        print("graded case", seed)
+        case = graded_case(seed)
         assert audit(case) == fewest(case)
 
     # A sentence that the cases never call for would go unchecked.
