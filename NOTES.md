@@ -4,14 +4,14 @@
 - **Should a long search stop early?** The program says no, since the spec asks for the fewest
   credits. So a rare transcript of ordinary size keeps the adviser waiting for minutes, with no sign
   of progress. It could stop at a time limit, and show its best so far, marked as perhaps not the best.
-- **Should a failed course be refused?** The program ignores a grade column, so a row with an F or a
-  W counts in full, and the student is told that she has less to study than she does. README.md says
-  to leave such rows out. To do more, the program would have to be told which grades pass.
+- **Should a heading such as `Grades` or `Final grade` be read as the grade?** The program says no,
+  since the heading matches as the others do. That column is then ignored with no warning, so an F in
+  it counts. README.md says to rename it.
 - **May a requirement have its own transfer cap?** The program says no. If the only `transfer cap:`
   line is indented under a requirement, it still applies to the whole certificate.
 
 ## Rules that must always hold
-1. No lawful allocation leaves the student less to study than the one that's shown.
+1. No lawful allocation of the passed courses leaves less to study than the one that's shown.
 2. No course counts twice, and of several equivalent courses only one counts at all.
 3. A course only counts toward a requirement that accepts it, and never once it has expired, as
    judged on the adviser's date.
@@ -19,6 +19,7 @@
 5. The credits remaining are just what the allocation leaves unmet.
 6. Every unused course has a reason, and the reason is true.
 7. A line that can't be understood is refused by its number, and never skipped or guessed at.
+8. A course whose grade earns no credit never counts.
 
 ## Other rules
 - A transfer counts whole against the cap, so a 4-credit course can't count with 3 of the cap left.
@@ -34,7 +35,8 @@
   a course that it could spare. There's no preference for home courses or recent ones.
 - An unused course is given each requirement that it has expired for, and then one reason for the
   rest, which is the first that applies of: no credits, an equivalent counts, already met, the cap.
-  One that's dated after the adviser's date is only told that.
+  One that's dated after the adviser's date is only told that. Any other whose grade earns no credit
+  is only told its grade.
 - Two requirements can't have the same name.
 - Characters that can't be seen, such as a zero-width space, are ignored when names are compared.
   Curly quotes match straight ones, and a dash or a minus sign matches a hyphen.

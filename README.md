@@ -39,16 +39,26 @@ It exits with 0 after a report, 1 for a mistake in a file, 2 for a bad command l
 can't be read, and 3 if the report couldn't be written. Both files are UTF-8.
 
 ## The student's courses
-This is CSV, with a row for each completed course. The columns can be in any order, and any others,
-such as a grade, are ignored. So leave out courses that the student failed.
+This is CSV, with a row for each course. The columns can be in any order, `grade` is optional, and
+any others are ignored.
 
 ```
-course,completed,credits,school
-ACCT 101,2023-05-12,3,Riverside College
-ACCT 101,2024-05-10,4,Riverside College
-BUS 120,2024-12-13,3,Riverside College
-MTH 110,2019-06-07,3,Valley State
+course,completed,credits,school,grade
+ACCT 101,2023-05-12,3,Riverside College,D
+ACCT 101,2024-05-10,4,Riverside College,B+
+BUS 120,2024-12-13,3,Riverside College,A
+MTH 110,2019-06-07,3,Valley State,TR
 ```
+
+- These grades pass: A, B, C and D, each also with + or -, and P, S, CR, TR and a blank.
+- These earn no credit: F, W, WF, WP, I, IP, NP, NC, U and AU. Such a course never counts, uses none
+  of the transfer cap, and doesn't keep a repeat or an equivalent from counting.
+
+Grades match whatever their case, spacing or style of dash, and any other is refused by its line.
+For another scale, such as percentages, replace each grade with P if your school gives credit for it,
+and with F if it doesn't. You can keep the originals in a column with another heading.
+
+Without a `grade` column, every course is taken as passed. So rename a heading such as `Final grade`.
 
 ## The certificate's rules
 ```
@@ -129,6 +139,8 @@ and its reasons, before those are written as text. For all courses, rules and da
 - No course counts twice, and of several repeated or equivalent courses, at most one counts.
 - A course only counts toward a requirement that lists it or an equivalent, and never if it has
   expired for that requirement or is dated after the adviser's date.
+- A course whose grade earns no credit never counts. That's the only reason given for it, unless it's
+  dated after the adviser's date, which is then the only one.
 - Transfer credit stays within the cap.
 - What each requirement lacks, and the transfer credits used, are just what the allocation comes to.
 - No requirement is given a course that it could spare.
@@ -145,8 +157,8 @@ are checked on every run, so a bug there would stop the program, and not give a 
 
 These are only tested:
 
-- Reading the two files. That includes refusing bad lines, which codes a line holds, and when two
-  spellings are the same code or school, or look alike.
+- Reading the two files. That includes refusing bad lines, which codes a line holds, which grade a
+  row has, and when two spellings are the same code or school, or look alike.
 - Writing the report, with its sums, such as each requirement's "needs" and "has", and the sentence
   for each reason. test/audit.py runs the built program on random files and dates. It checks that
   each allocation is lawful, works out every other line of the report for itself, and on small cases

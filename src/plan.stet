@@ -200,6 +200,7 @@ fn Case.can_fill(self, requirement: Requirement, course: Course) -> Bool {
   claim result == @may_count(requirement, course)
 
   course.completed <= @as_of
+    and course.grade.earns_credit
     and @accepts(requirement, course)
     and @expiry(requirement, course) is none
 }

@@ -3,11 +3,12 @@ part proofs/reasons
 
 import time { Date }
 import ./allocation { is_used }
-import ./plan { Case, Plan, has_expired }
+import ./plan { Case, Plan, earns_no_credit, has_expired }
 import ./transcript { Course }
 
 pub type Reason =
   | not_yet_completed
+  | not_passed
   | not_accepted
   | expired(requirement: Size, last_day: Date)
   | no_credits
@@ -19,6 +20,7 @@ pub spec fn Reason.is_true(self, case: Case, plan: Plan, course: Course) -> Bool
   requirements = case.certificate.requirements
   match self {
     :not_yet_completed => course.completed > case.as_of
+    :not_passed => earns_no_credit(course)
     :not_accepted => every requirement in requirements { not case.is_listed(requirement, course) }
     :expired(at, last_day) => at < requirements.size
       and case.is_listed(requirements[at], course)
@@ -43,7 +45,7 @@ pub spec fn Reason.is_true(self, case: Case, plan: Plan, course: Course) -> Bool
 // Whether the reason says what keeps the course out of this requirement, which lists it.
 pub spec fn Reason.is_about(self, case: Case, course: Course, at: Int) -> Bool {
   match self {
-    :not_yet_completed => true
+    :not_yet_completed | :not_passed => true
     :not_accepted => false
     :expired(place, _) => place == at
     :no_credits | :equivalent_counts(_) | :already_met(_) | :over_cap =>
@@ -90,11 +92,19 @@ pub fn why_unused(case: Case, plan: Plan, unused: Size) -> List<Reason> {
     }
   }
 
+  // A course that earns no credit is told only that, unless it's dated after the adviser's date.
+  claim if earns_no_credit(case.courses[unused]) {
+    result == [
+      if case.courses[unused].completed > case.as_of { :not_yet_completed } else { :not_passed },
+    ]
+  }
+
   claim never panics
   claim terminates
 
   course = case.courses[unused]
   if course.completed > case.as_of { return [:not_yet_completed] }
+  if not course.grade.earns_credit { return [:not_passed] }
 
   var reasons = List<Reason>(), could_fill = List<Size>()
   for at, requirement in case.certificate.requirements {
