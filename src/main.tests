@@ -247,3 +247,26 @@ test "an unknown grade is refused by its line" with scenarios {
     + "D+, D, D-, P, S, CR, TR, F, W, WF, WP, I, IP, NP, NC, U, AU, but found '55'"
   check_run(courses, rules, refusal(1, message))
 }
+
+test "a transfer cap under one requirement is refused by its line" with scenarios {
+  courses = """
+    course,completed,credits,school
+    ACCT 101,2023-05-12,3,Away
+    ACCT 102,2024-05-10,3,Home
+    ENG 101,2024-05-10,3,Away
+    """
+  rules = """
+    certificate: Test
+    school: Home
+    requirement: Accounting
+      credits: 6
+      courses: ACCT 101, ACCT 102
+      transfer cap: 3
+    requirement: Writing
+      credits: 3
+      courses: ENG 101
+    """
+  message = "rules:6: the transfer cap covers the whole certificate, "
+    + "and goes before the first requirement"
+  check_run(courses, rules, refusal(1, message))
+}
