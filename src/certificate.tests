@@ -148,3 +148,19 @@ test "a line that can't be understood is refused by its number, wherever it is" 
   lines.insert(at, each("B 1, B 2", "course: B 1", ": B 1", "// A comment", "courses: B 1 # new"))
   expect mistake_in(lines.join(each("\n", "\r\n"))).starts_with("{at + 1}: ")
 }
+
+test "a transfer cap is accepted just where it can't be meant for one requirement" {
+  general = "certificate: Books\nschool: Home\nequivalent: A, B\n"
+  other = "requirement: Other\n  credits: 3\n  courses: C\n"
+  var lines = "{general}{core}\n# A comment\n{other}\nequivalent: C, D".lines()
+  at = each(0..14)
+  lines.insert(at, "{each("", "  ", "\t")}{each("transfer cap:", "Transfer Cap :")} 3")
+  if at <= general.lines().size {
+    expect parse(lines.join("\n")).transfer_cap == 3
+  } else {
+    // A second cap is told the same, since moving the first one wouldn't help.
+    first_line = each("", "transfer cap: 6")
+    expect mistake_in("{first_line}\n{lines.join("\n")}")
+      .starts_with("{at + 2}: the transfer cap covers the whole certificate")
+  }
+}
