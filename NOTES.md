@@ -7,8 +7,9 @@
 - **Should a heading such as `Grades` or `Final grade` be read as the grade?** The program says no,
   since the heading matches as the others do. That column is then ignored with no warning, so an F in
   it counts. README.md says to rename it.
-- **May a requirement have its own transfer cap?** The program says no. If the only `transfer cap:`
-  line is indented under a requirement, it still applies to the whole certificate.
+- **Should an `equivalent:` or `school:` line under a requirement be refused, as a cap is?** The
+  program says no, so that files with those at the end still work. They apply to the whole
+  certificate wherever they stand, even if the adviser meant one for a single requirement.
 
 ## Rules that must always hold
 1. No lawful allocation of the passed courses leaves less to study than the one that's shown.

@@ -86,7 +86,7 @@ requirement: General studies
 |-|-|
 | `certificate:` | The certificate's name. |
 | `school:` | Your school. A course from any other is a transfer. |
-| `transfer cap:` | The most credits that may transfer, over the whole certificate. |
+| `transfer cap:` | The most credits that may transfer, over the whole certificate. It has to come before the first requirement. |
 | `equivalent:` | Courses that can stand in for each other, of which only one counts. There can be any number of these lines, and those that share a course are merged. |
 | `requirement:` | Begins a requirement, which the next three lines describe. |
 | `credits:` | The credits that it needs. |

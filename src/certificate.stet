@@ -57,6 +57,9 @@ pub fn parse(text: Str) -> Certificate {
   var general = Section { line: 1, subject: "the certificate" }, sections = List<Section>()
   for entry in read_entries(text) {
     match entry.label {
+      :transfer_cap if not sections.is_empty() => fail entry.mistake(
+        "the transfer cap covers the whole certificate, and goes before the first requirement"
+      )
       :certificate | :school | :transfer_cap | :equivalent => general.entries.push(entry)
       :requirement => {
         sections.push(Section { line: entry.line, subject: "this requirement", entries: [entry] })
