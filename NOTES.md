@@ -1,9 +1,6 @@
 # Notes
 
 ## Open questions about the spec
-- **Should a long search stop early?** The program says no, since the spec asks for the fewest
-  credits. So a rare transcript of ordinary size keeps the adviser waiting for minutes, with no sign
-  of progress. It could stop at a time limit, and show its best so far, marked as perhaps not the best.
 - **Should a heading such as `Grades` or `Final grade` be read as the grade?** The program says no,
   since the heading matches as the others do. That column is then ignored with no warning, so an F in
   it counts. README.md says to rename it.
@@ -21,6 +18,9 @@
 6. Every unused course has a reason, and the reason is true.
 7. A line that can't be understood is refused by its number, and never skipped or guessed at.
 8. A course whose grade earns no credit never counts.
+9. The search has no time limit, and the same files and date give the same report, however long it
+   takes. The "still searching" lines never change it or the exit code, even if they can't be written.
+10. The final credits remaining lie within every range that was printed on the way, ends included.
 
 ## Other rules
 - A transfer counts whole against the cap, so a 4-credit course can't count with 3 of the cap left.

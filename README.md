@@ -122,7 +122,16 @@ A course counts whole, toward one requirement. A transfer that counts uses all o
 the cap, even if its requirement needs fewer. NOTES.md has the other choices that the spec left open.
 
 ## How long it takes
-The search is exact, and always runs until it has the best allocation. It prints nothing until then.
+The search is exact, and always runs until it has the best allocation. Once it has run for 5
+seconds, and every 30 seconds after that, it writes a line like this to standard error:
+
+    credit-mapper: still searching; the credits remaining are between 5 and 9
+
+The first number is as much as the search has shown must remain, and the second is what its best
+allocation so far leaves. The answer will be one of those or between them, so you can judge whether
+to wait. Until the search has taken its first step, the range runs from 0 to all that's needed. A
+line that can't be written is dropped, and doesn't change the report or the exit code.
+
 On random cases in which courses fit many requirements, up to 80 courses nearly always took a second
 or less. At 200 it often took half a minute or more, and at 400 over a minute.
 
@@ -147,7 +156,8 @@ and its reasons, before those are written as text. For all courses, rules and da
 - Every unused course has a reason, each reason is true, and together they account for every
   requirement that lists the course. The cap is only blamed for a course that would otherwise have
   left less to study.
-- The search ends.
+- The final credits remaining lie within every range that the search gives on the way, ends included.
+- The search ends, as long as the thread that prints those ranges doesn't hang while it fetches one.
 
 The claims are on `best_plan` in src/plan.stet, `why_unused` in src/reasons.stet, and the types
 `Equivalents` and `Certificate`.
@@ -163,6 +173,9 @@ These are only tested:
   for each reason. test/audit.py runs the built program on random files and dates. It checks that
   each allocation is lawful, works out every other line of the report for itself, and on small cases
   compares the credits remaining with a slow model's.
+- The "still searching" lines: that they show the search's latest range, how narrow that is, when
+  they come, and that the report is the same with or without them. test/progress.py tries those on
+  the built program, and slow/long_search.py, which is run by hand, follows a long search to its end.
 - The command line, the exit codes, and how soon the search ends.
 
 ## How it works
@@ -171,3 +184,6 @@ solves a linear program to suggest an allocation, and prices for the courses. Fr
 src/bound.stet works out in whole numbers a floor that no allocation can get below, which cuts off
 nearly every branch. The floor is proved for any prices, so the floating-point part only affects
 the speed, and which of several best allocations is found.
+
+The search never reads the clock. It hands each new range to src/progress.stet, which keeps time and
+prints on a second thread.

@@ -27,6 +27,8 @@ pub fn read_credits(text: Str, line: Int) -> Credits {
   }
 }
 
+pub fn amount(hundredths: Int) -> Text { Amount.units(hundredths).text().without_trailing_zeros() }
+
 // `what` is for the message.
 pub fn read_name(text: Str, what: Str, line: Int) -> Name {
   key = read_key(text, what, line)

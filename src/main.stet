@@ -6,6 +6,7 @@ import time
 import ./certificate
 import ./fields { read_utf8 }
 import ./plan
+import ./progress { best_plan_with_progress }
 import ./report
 import ./transcript
 
@@ -39,7 +40,7 @@ fn run(options: Options) {
   }
 
   case = plan.Case { courses, certificate: rules, as_of: options.as_of }
-  output = report.render(case, plan.best_plan(case))
+  output = report.render(case, best_plan_with_progress(case))
   io.with_stdout(printer => printer(output)) catch e {
     fail Failure.write_failed("the output is incomplete: {e.text()}")
   }

@@ -1,11 +1,12 @@
 // Applies a certificate's rules to a student's courses, on the adviser's date.
 part proofs/plan
 
+import cost
 import time { Date }
 import ./allocation { Allocation, Candidate, Problem, assigned, is_in, is_used }
 import ./certificate { Certificate, Requirement }
 import ./equivalents { are_equivalent, on_one_line, share_a_line }
-import ./search
+import ./search { Progress }
 import ./transcript { Course }
 
 pub data Case { courses: List<Course>, certificate: Certificate, as_of: Date }
@@ -100,6 +101,7 @@ pub spec fn Case.is_best(self, plan: Plan) -> Bool {
 
 pub fn best_plan(case: Case) -> Plan {
   claim terminates
+  claim cost.wait_time() <= 0s  // Telling of its progress never holds the search up.
   claim case.is_lawful(result.allocation)
 
   // The student is never given credit for a course that she didn't pass.
@@ -128,6 +130,9 @@ pub fn best_plan(case: Case) -> Plan {
   claim every rival: Allocation {
     if case.is_lawful(rival) { result.lacking.sum() <= case.remaining(rival) }
   }
+
+  // The adviser is never given a range that the final credits remaining fall outside.
+  claim every Progress.narrow(low, high) returned _ { low <= result.lacking.sum() <= high }
 
   // No course is spent, or uses up the cap, for nothing.
   claim every at, course in case.courses {

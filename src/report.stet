@@ -1,7 +1,7 @@
 // Writes a plan out for the adviser.
 import printf
 import unicode
-import ./fields { Amount }
+import ./fields { amount }
 import ./lookalikes { find_lookalikes }
 import ./plan { Case, Plan }
 import ./reasons { Reason, why_unused }
@@ -31,8 +31,6 @@ pub fn render(case: Case, plan: Plan) -> Text {
   // Names come from the files, and mustn't be able to control the terminal.
   lines.map(line => "{printf.replace_control_chars(line)}\n").join("")
 }
-
-fn amount(hundredths: Int) -> Text { Amount.units(hundredths).text().without_trailing_zeros() }
 
 fn lookalike_lines(case: Case) -> List<Text> {
   pairs = find_lookalikes(case)

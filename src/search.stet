@@ -8,8 +8,15 @@ import ./bound
 import ./guess
 import ./relaxation
 
+// Nothing comes back through this, so the search's result can't depend on the time.
+pub port Progress {
+  // The credits remaining are from `low` to `high` hundredths, ends included.
+  narrow(low: Int, high: Int)
+}
+
 type Search {
-  fewest: Int,  // This is what the best allocation so far leaves.
+  fewest: Int,           // This is what the best allocation so far leaves.
+  unavoidable: Int = 0,  // The search has shown that every allocation leaves this much.
 
   // Problems that can't beat `fewest`. Courses that are alike lead to the same ones many times.
   settled: Set<Problem> = Set(),
@@ -24,11 +31,15 @@ pub fn best_allocation(courses: [Candidate], problem: Problem) -> Allocation {
   claim problem.allows(courses, result)
   claim problem.cannot_beat(courses, problem.remaining(courses, result))
   claim every at in 0..courses.size { not problem.can_spare(courses, result, at) }
+  claim every Progress.narrow(low, high) returned _ {
+    low <= problem.remaining(courses, result) <= high
+  }
 
   unplaced = nothing_placed(courses)
   proof placing_nothing(courses, problem, unplaced)
   var search = Search { fewest: problem.needs.sum(), decisive_counts: List.filled(courses.size, 0) }
-  found = search.improve(courses, problem) else unplaced
+  Progress.narrow(search.unavoidable, search.fewest)
+  found = search.improve(courses, problem, is_last: true) else unplaced
   without_spares(courses, problem, found)
 }
 
@@ -72,11 +83,15 @@ fn without_spares(courses: [Candidate], problem: Problem, allocation: Allocation
   kept
 }
 
-// Returns the problem's best allocation if that beats `fewest`, which it then lowers.
-fn Search.improve(edit self, courses: [Candidate], given: Problem) -> Allocation? {
+// Returns the problem's best allocation if that beats `fewest`, which it then lowers. `is_last`
+// says that no other branch is left to try, so that this problem's floor holds for the whole
+// search.
+fn Search.improve(edit self, courses: [Candidate], given: Problem, is_last: Bool) -> Allocation? {
   proved require given.is_about(courses), are_settled(courses, @settled, @fewest)
   claim are_settled(courses, @settled, @fewest), given.cannot_beat(courses, @fewest)
   claim @fewest <= old @fewest, reaches(courses, given, result, old @fewest, @fewest)
+  claim @unavoidable == old @unavoidable or (is_last and old @unavoidable < @unavoidable <= @fewest)
+  claim every Progress.narrow(low, high) returned _ { low <= @unavoidable and @fewest <= high }
   decreases given.open_count()
 
   spec start = @fewest
@@ -90,6 +105,7 @@ fn Search.improve(edit self, courses: [Candidate], given: Problem) -> Allocation
   if rounded.remaining < @fewest {
     @fewest = rounded.remaining
     best = rounded.allocation
+    Progress.narrow(@unavoidable, @fewest)
   }
 
   course = @next_course(courses, problem) else {
@@ -103,6 +119,11 @@ fn Search.improve(edit self, courses: [Candidate], given: Problem) -> Allocation
     return best
   }
 
+  if is_last and floor > @unavoidable {
+    @unavoidable = floor
+    Progress.narrow(@unavoidable, @fewest)
+  }
+
   @branchings += 1
   branchings_before = @branchings
   options = choices(courses, problem, course, advice.shares[course])
@@ -113,9 +134,14 @@ fn Search.improve(edit self, courses: [Candidate], given: Problem) -> Allocation
       problem.cannot_beat_by(courses, course, options[at], @fewest)
     }
 
+    invariant @unavoidable == old @unavoidable
+      or (is_last
+        and old @unavoidable < @unavoidable <= @fewest
+        and (@unavoidable <= floor or tried == options.size))
+
     next = problem.after(courses, course, choice)
     proof fewer_are_open(given, next, course)
-    rest = @improve(courses, next)
+    rest = @improve(courses, next, is_last: is_last and tried == options.size - 1)
     proof branch_is_settled(courses, problem, course, choice, next, @fewest)
     var found = rest else continue
     proof choice_then_rest(

@@ -115,3 +115,22 @@ test "transfers in thirds of a credit don't stall the search" {
 
   expect sample.score(solve(sample.courses, sample.needs, sample.cap)) == 33
 }
+
+fn ranges_so_far() -> List<(Int, Int)> {
+  Progress.narrow.calls.map(call => (call.args.low, call.args.high))
+}
+
+test "the ranges close in on the answer, from all that's needed" (seed: u64) {
+  sample = random_sample(seed, 11, 4)
+  answer = sample.score(solve(sample.courses, sample.needs, sample.cap)) else panic("it's lawful")
+  ranges = ranges_so_far()
+  expect ranges[0] == (0, sample.needs.sum())
+  expect ranges.map(((low, _)) => low).is_sorted() and ranges.map(((_, high)) => -high).is_sorted()
+  expect ranges.last() is some((low, high)) and low <= answer and high == answer
+}
+
+test "the range narrows with each better allocation, and with the floor" {
+  sample = knot()
+  _ = solve(sample.courses, sample.needs, sample.cap)
+  expect ranges_so_far() == [(0, 1900), (0, 500), (300, 500), (300, 300)]
+}
