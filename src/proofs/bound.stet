@@ -219,7 +219,6 @@ proof fn rival_outlays(
 
   total_spent(courses, problem, prices, rival)
   groups_are_paid_once(courses, problem, prices.groups, rival, courses.size)
-  prove prices.transfers.sum() == range_list(0, courses.size).sum(at => prices.transfers[at])
   prove range_list(0, courses.size)
         .sum(at => if is_used(rival, at) { prices.of(courses, at) } else { 0 })
       + prices.unspent(rival)
