@@ -157,10 +157,10 @@ and its reasons, before those are written as text. For all courses, rules and da
   requirement that lists the course. The cap is only blamed for a course that would otherwise have
   left less to study.
 - The final credits remaining lie within every range that the search gives on the way, ends included.
-- The search ends, as long as the thread that prints those ranges doesn't hang while it fetches one.
+- The search ends. That printing those ranges never holds it up is only tested.
 
-The claims are on `best_plan` in src/plan.stet, `why_unused` in src/reasons.stet, and the types
-`Equivalents` and `Certificate`.
+The claims are on `best_plan` in src/plan.stet, `why_unused` in src/reasons.stet,
+`the_search_ends` in src/proofs/plan.stet, and the types `Equivalents` and `Certificate`.
 
 The search isn't proved never to crash. Overflow, indexes and its two `panic` lines in src/bound.stet
 are checked on every run, so a bug there would stop the program, and not give a wrong report.

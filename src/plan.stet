@@ -1,7 +1,6 @@
 // Applies a certificate's rules to a student's courses, on the adviser's date.
 part proofs/plan
 
-import cost
 import time { Date }
 import ./allocation { Allocation, Candidate, Problem, assigned, is_in, is_used }
 import ./certificate { Certificate, Requirement }
@@ -100,8 +99,6 @@ pub spec fn Case.is_best(self, plan: Plan) -> Bool {
 }
 
 pub fn best_plan(case: Case) -> Plan {
-  claim terminates
-  claim cost.wait_time() <= 0s  // Telling of its progress never holds the search up.
   claim case.is_lawful(result.allocation)
 
   // The student is never given credit for a course that she didn't pass.

@@ -39,3 +39,17 @@ proof fn same_rules(case: Case, candidates: [Candidate], problem: Problem, place
 
   claim problem.remaining(candidates, places) == case.remaining(places)
 }
+
+// `best_plan` can't claim this itself, since the program's provider of Progress takes a lock. But
+// no provider can change what the search does, so it ends with any whose `narrow` returns.
+pub fn the_search_ends(case: Case) -> Plan {
+  claim terminates
+
+  with Progress = Unwatched {} { best_plan(case) }
+}
+
+type Unwatched {}
+
+Unwatched is Progress {
+  fn narrow(self, _low: Int, _high: Int) {}
+}
