@@ -1,18 +1,19 @@
 # Notes
 
 ## Open questions about the spec
-- **Should a heading such as `Grades` or `Final grade` be read as the grade?** The program says no,
-  since the heading matches as the others do. That column is then ignored with no warning, so an F in
-  it counts. README.md says to rename it.
-- **Should an `equivalent:` or `school:` line under a requirement be refused, as a cap is?** The
-  program says no, so that files with those at the end still work. They apply to the whole
-  certificate wherever they stand, even if the adviser meant one for a single requirement.
+- **Which other words are "like `200-299`, `2xx` or `200+`"?** The program refuses just those three
+  shapes: two numbers with a dash between, a number and two or more x's, and a number and a plus. So
+  `ACCT 20x`, `ACCT XXX` and `ACCT 200-level` are still each taken as one course's code.
+- **Should a pattern that fits none of the student's courses be pointed out?** The program says no,
+  since "Check these names" never names a pattern. So a slip such as `any ACTC` or `any courses` is
+  taken as a subject, and fits nothing. On an `except:` line, that lets the courses count.
 
 ## Rules that must always hold
-1. No lawful allocation of the passed courses leaves less to study than the one that's shown.
+1. No allocation that all the rules allow leaves less to study than the one that's shown, just as if
+   each pattern's codes were listed.
 2. No course counts twice, and of several equivalent courses only one counts at all.
-3. A course only counts toward a requirement that accepts it, and never once it has expired, as
-   judged on the adviser's date.
+3. A course never counts toward a requirement that doesn't cover it or that excepts it, nor where it
+   misses a minimum grade, nor once it has expired, as judged on the adviser's date.
 4. Transfer credit stays within its cap.
 5. The credits remaining are just what the allocation leaves unmet.
 6. Every unused course has a reason, and the reason is true.
@@ -34,10 +35,15 @@
 - A course that's too old for one requirement can still fill another.
 - Of several best allocations, the same files always give the same one, and no requirement in it has
   a course that it could spare. There's no preference for home courses or recent ones.
-- An unused course is given each requirement that it has expired for, and then one reason for the
-  rest, which is the first that applies of: no credits, an equivalent counts, already met, the cap.
-  One that's dated after the adviser's date is only told that. Any other whose grade earns no credit
-  is only told its grade.
+- An unused course is told only the first of these, if any applies: it's dated after the adviser's
+  date, its grade earns no credit, or it's a transfer that misses the transfer grade.
+- For any other, each requirement whose `courses:` covers it gives, in the file's order, the first
+  that applies of: excluded, expired, below its minimum grade. Then comes one reason for the rest,
+  which is the first that applies of: no credits, an equivalent counts, already met, the cap.
+- A pattern's range is one word, so `any ACCT 200 - 299` is refused, as is `any ACCT 200`. Numbers
+  may be of any length, and in any script's digits.
+- A pattern's subject loses a final dash, as a code's does, and is refused for the same stray marks.
+- A minimum may list P, S, CR or TR twice, but can't have a second letter grade.
 - Two requirements can't have the same name.
 - Characters that can't be seen, such as a zero-width space, are ignored when names are compared.
   Curly quotes match straight ones, and a dash or a minus sign matches a hyphen.
@@ -45,5 +51,7 @@
   a course's code or school in the transcript, or in its header unless it's a quoted LF or CR LF.
 - A transcript's other columns may have notes of several lines. But one with a date in it and a whole
   row's commas is refused, since stray quotes may have made it out of other rows.
-- Codes that look alike aren't pointed out if the student took both, or if the requirement or the
-  `equivalent:` line covers both. Names that look alike don't change the exit code.
+- Codes that look alike aren't pointed out if the student took both, or if the list that has the one
+  covers the other too. A list is an `equivalent:` line, or a requirement's `courses:`, or its
+  `except:`. Names that look alike don't change the exit code.
+- Without a `grade` column, any heading that contains "grade" is refused, even `Upgraded`.
