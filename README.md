@@ -58,7 +58,8 @@ Grades match whatever their case, spacing or style of dash, and any other is ref
 For another scale, such as percentages, replace each grade with P if your school gives credit for it,
 and with F if it doesn't. You can keep the originals in a column with another heading.
 
-Without a `grade` column, every course is taken as passed. So rename a heading such as `Final grade`.
+Without a `grade` column, every course is taken as passed. So if there's none, a heading that contains
+"grade", such as `Final grade`, is refused until you rename it.
 
 ## The certificate's rules
 ```

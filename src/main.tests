@@ -270,3 +270,21 @@ test "a transfer cap under one requirement is refused by its line" with scenario
     + "and goes before the first requirement"
   check_run(courses, rules, refusal(1, message))
 }
+
+test "grades under another heading are refused by the header's line" with scenarios {
+  courses = """
+    course,completed,credits,school,Final grade
+    ACCT 201,2024-05-10,3,Home College,F
+    """
+  rules = """
+    certificate: Test
+    school: Home College
+    transfer cap: 0
+    requirement: Accounting
+    credits: 3
+    courses: ACCT 201
+    """
+  message = "courses:1: the header has no 'grade' column, so rename 'Final grade' to 'grade', "
+    + "or to something without that word if it doesn't hold the grades"
+  check_run(courses, rules, refusal(1, message))
+}

@@ -35,9 +35,20 @@ fn read_header(edit reader: csv.Reader) {
   }
 
   check_quotes(reader.names, reader.line)
+  headings = reader.names.map(name => unicode.words(name).join(" "))
   reader.rename_columns(name => unicode.name_key(name))
   if required_columns.first_where(column => not reader.names.has(column)) is some(missing) {
     fail Mistake { line: reader.line, message: "the header has no '{missing}' column" }
+  }
+
+  // If a column of grades were ignored, every course would be taken as passed.
+  if reader.names.has("grade") { return }
+  if headings.first_where(name => unicode.name_key(name).contains("grade")) is some(heading) {
+    fail Mistake {
+      line: reader.line,
+      message: "the header has no 'grade' column, so rename '{heading}' to 'grade', "
+        + "or to something without that word if it doesn't hold the grades",
+    }
   }
 }
 

@@ -25,6 +25,18 @@ test "grades are read if there's a column for them, whose heading matches as the
   expect parse("grade,Grade,{header}") fails Mistake { line: 1, .. }
 }
 
+test "a heading that contains 'grade' is refused, unless there's a grade column too" {
+  heading = each("Final grade", "GRADES", "Grade\u{200b}", "Upgraded", "\"Final\ngrade\"")
+  blank_lines = each(0, 2)
+  expect mistake_in("{"\n".repeat(blank_lines)}{heading},{header}")
+    .starts_with("{blank_lines + 1}: the header has no 'grade' column, so rename '")
+  expect parse("{heading},grade,{header}55,F,A,2024-01-01,3,X\n")[0].grade == :f
+}
+
+test "two words of a heading don't run together into 'grade'" {
+  expect parse("Undergrad entry,{header}").is_empty()
+}
+
 test "a student may have no courses" { expect parse(header).is_empty() }
 
 test "a mistake is refused with its line" {
