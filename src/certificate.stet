@@ -1,7 +1,8 @@
 // A certificate's rules, and the reader for their file of `label: value` lines.
 import unicode
-import ./equivalents { Equivalents, are_equivalent }
+import ./equivalents { Equivalents }
 import ./fields { Credits, Mistake, Name, has_line_break, read_credits, read_name }
+import ./selection { Selection }
 
 pub type Certificate {
   pub readonly title: Name,
@@ -13,25 +14,10 @@ pub type Certificate {
 }
   claim every requirement in @requirements { requirement.agrees_with(@equivalents) }
 
-pub data Requirement {
-  title: Name,
-  credits: Credits,
-  listed: List<Name>,   // These are the codes on its `courses:` lines.
-  accepted: Set<Text>,  // These are their identities, for looking a course up.
-  max_age_months: Months?,
-}
+pub data Requirement { title: Name, credits: Credits, courses: Selection, max_age_months: Months? }
 
-// Whether looking up an identity in `accepted` finds just the listed codes and their equivalents.
 pub spec fn Requirement.agrees_with(self, equivalents: Equivalents) -> Bool {
-  opaque
-  every code: Text {
-    @accepted.has(equivalents.identity(code)) == @lists_equivalent(equivalents.lines, code)
-  }
-}
-
-pub spec fn Requirement.lists_equivalent(self, lines: [List<Text>], code: Text) -> Bool {
-  opaque
-  any listed in @listed { are_equivalent(lines, listed.key, code) }
+  @courses.agrees_with(equivalents)
 }
 
 // Dates have four-digit years, so no course can be older than this.
@@ -143,12 +129,19 @@ fn read_requirement(section: Section, equivalents: Equivalents) -> Requirement {
 
   title = section.one(:requirement).name()
   credits = section.one(:credits).credits()
-  var listed = List<Name>(), max_age_months: Months? = none
-  for entry in section.all(:courses) { listed.append(entry.codes()) }
-  if listed.is_empty() { fail section.missing(:courses) }
+  if section.all(:courses).is_empty() { fail section.missing(:courses) }
+  courses = read_selection(section.all(:courses), equivalents)
+  var max_age_months: Months? = none
   if section.at_most_one(:recency) is some(entry) { max_age_months = entry.months() }
-  accepted = Set.of(listed.map(code => equivalents.identity(code.key)))
-  Requirement { title, credits, listed, accepted, max_age_months }
+  Requirement { title, credits, courses, max_age_months }
+}
+
+fn read_selection(entries: [Entry], equivalents: Equivalents) -> Selection {
+  claim if succeeds { result.agrees_with(equivalents) }
+
+  var codes = List<Name>()
+  for entry in entries { codes.append(entry.codes()) }
+  Selection.new(codes, equivalents)
 }
 
 fn Section.all(self, label: Label) -> List<Entry> { @entries.filter(entry => entry.label == label) }

@@ -10,7 +10,11 @@ fn Certificate.identify(self, code: Str) -> Text {
   @equivalents.identity(read_name(code, "it", 0).key)
 }
 
-fn Requirement.listed_keys(self) -> List<Text> { @listed.map(code => code.key) }
+fn Requirement.listed_keys(self) -> List<Text> { @courses.codes.map(code => code.key) }
+
+fn Certificate.lists(self, at: Size, code: Str) -> Bool {
+  @requirements[at].courses.has(@equivalents, read_name(code, "it", 0).key)
+}
 
 test "reads every kind of line" {
   rules = parse(
@@ -20,11 +24,11 @@ test "reads every kind of line" {
   expect rules.title.text == "Books" and rules.school.key == "home" and rules.transfer_cap == 6
   [first, second] = rules.requirements else panic("expected two requirements")
   expect first.title.text == "Code: Part 1" and first.credits == 4.5
-  expect first.accepted.keys() == ["c#101", "cs2", "cs3"]
+  expect rules.lists(0, each("c#101", "cs2", "cs3")) and not rules.lists(0, each("a", "b"))
   expect first.listed_keys() == ["c#101", "cs2", "cs3"] and second.listed_keys() == ["a"]
   expect rules.equivalents.lines == [["b", "a"]]
   expect first.max_age_months == 24 and second.max_age_months is none
-  expect second.accepted.has(rules.identify("b"))
+  expect rules.lists(1, "b")
 }
 
 test "equivalence carries across lines" {
@@ -128,7 +132,7 @@ test "real names may have marks in them" {
       + "requirement: Elective #2; any\ncredits: 3\ncourses: A,{code}, B"
   )
   expect rules.school.text == school and rules.requirements[0].title.text == "Elective #2; any"
-  expect rules.requirements[0].accepted.has(rules.identify(code))
+  expect rules.lists(0, code)
 }
 
 test "a line can't hide behind an unusual line break" {

@@ -3,6 +3,7 @@
 import unicode
 import ./fields { Name }
 import ./plan { Case }
+import ./selection { Selection }
 
 pub data Lookalike { in_rules: Text, in_courses: Text }
 
@@ -12,12 +13,14 @@ pub fn find_lookalikes(case: Case) -> List<Lookalike> {
   transfers = case.courses.filter(course => case.is_transfer(course))
   add_pairs(edit found, [rules.school], transfers.map(course => course.school))
 
+  var lists = rules.equivalent_codes.map(codes => Selection.new(codes, rules.equivalents))
+  for requirement in rules.requirements { lists.push(requirement.courses) }
+
   // A code that's in both files is a real one.
   taken = Set.of(case.courses.map(course => course.code.key))
-  for codes in rules.equivalent_codes + rules.requirements.map(requirement => requirement.listed) {
-    covered = Set.of(codes.map(code => rules.equivalents.identity(code.key)))
-    left_out = case.courses.filter(course => not covered.has(case.identity(course)))
-    unmatched = codes.filter(code => not taken.has(code.key))
+  for list in lists {
+    left_out = case.courses.filter(course => not list.has(rules.equivalents, course.code.key))
+    unmatched = list.codes.filter(code => not taken.has(code.key))
     add_pairs(edit found, unmatched, left_out.map(course => course.code))
   }
 

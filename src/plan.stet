@@ -44,7 +44,7 @@ pub spec fn Case.are_alike(self, a: Course, b: Course) -> Bool {
 
 // Whether the requirement lists the course's code, or an equivalent one.
 pub spec fn Case.is_listed(self, requirement: Requirement, course: Course) -> Bool {
-  requirement.lists_equivalent(@certificate.equivalents.lines, course.code.key)
+  requirement.courses.covers(@certificate.equivalents.lines, course.code.key)
 }
 
 pub spec fn Case.may_count(self, requirement: Requirement, course: Course) -> Bool {
@@ -182,7 +182,7 @@ pub fn Case.accepts(self, requirement: Requirement, course: Course) -> Bool {
   proved require requirement.agrees_with(@certificate.equivalents)
   claim result == @is_listed(requirement, course)
 
-  requirement.accepted.has(@identity(course))
+  requirement.courses.has(@certificate.equivalents, course.code.key)
 }
 
 // If the course is too old for the requirement, returns the last day on which it counted.
