@@ -1,7 +1,8 @@
 // A certificate's rules, and the reader for their file of `label: value` lines.
 import unicode
 import ./equivalents { Equivalents }
-import ./fields { Credits, Mistake, Name, has_line_break, read_credits, read_name }
+import ./fields { Credits, Mistake, Name, has_line_break, has_stray_mark, read_credits, read_name }
+import ./patterns { Pattern, is_pattern, read_pattern }
 import ./selection { Selection }
 
 pub type Certificate {
@@ -139,9 +140,18 @@ fn read_requirement(section: Section, equivalents: Equivalents) -> Requirement {
 fn read_selection(entries: [Entry], equivalents: Equivalents) -> Selection {
   claim if succeeds { result.agrees_with(equivalents) }
 
-  var codes = List<Name>()
-  for entry in entries { codes.append(entry.codes()) }
-  Selection.new(codes, equivalents)
+  var codes = List<Name>(), patterns = List<Pattern>()
+  for entry in entries {
+    for item in entry.items() {
+      if is_pattern(item) {
+        patterns.push(read_pattern(item, entry.line))
+      } else {
+        codes.push(entry.code(item))
+      }
+    }
+  }
+
+  Selection.new(codes, patterns, equivalents)
 }
 
 fn Section.all(self, label: Label) -> List<Entry> { @entries.filter(entry => entry.label == label) }
@@ -176,14 +186,18 @@ fn Entry.school(self) -> Name {
   school
 }
 
-fn Entry.codes(self) -> List<Name> { @value.split(',').map(text => @code(text)) }
+fn Entry.items(self) -> List<Str> { @value.split(',').map(item => unicode.trim(item)) }
 
 fn Entry.equivalent_codes(self) -> List<Name> {
   if not @value.has(',') {
     fail @mistake("expected two or more courses, with commas between")
   }
 
-  @codes()
+  if @items().first_where(item => is_pattern(item)) is some(pattern) {
+    fail @mistake("an 'equivalent:' line takes only codes, but found the pattern '{pattern}'")
+  }
+
+  @items().map(item => @code(item))
 }
 
 fn Entry.code(self, text: Str) -> Name {
@@ -204,9 +218,6 @@ fn is_one_code(text: Str) -> Bool {
     and words.all(word => is_letter_or_digit(word[0]))
     and words.count(word => word.any(char => unicode.is_digit(char))) <= 1
 }
-
-// Other formats use these to separate items, or to begin a comment.
-fn has_stray_mark(text: Str) -> Bool { [";", "|", "//"].any(mark => text.contains(mark)) }
 
 fn Entry.months(self) -> Months {
   parse_months(@value)

@@ -168,3 +168,13 @@ test "a transfer cap is accepted just where it can't be meant for one requiremen
       .starts_with("{at + 2}: the transfer cap covers the whole certificate")
   }
 }
+
+test "a pattern is refused on an `equivalent:` line, or if it's malformed" {
+  expect mistake_in("{top}{core}equivalent: A 1, Any B")
+    == "7: an 'equivalent:' line takes only codes, but found the pattern 'Any B'"
+  expect mistake_in("{top}{core}courses: B, any A 9-1")
+    == "7: the range in 'any A 9-1' runs backward"
+  expect mistake_in("{top}{core}courses: B, any POL SCI")
+    == "7: expected a pattern like 'any course', 'any ACCT', 'any course 200-299' or "
+      + "'any ACCT 200-299', with no spaces in its subject or its range, but found 'any POL SCI'"
+}

@@ -36,13 +36,17 @@ pub fn read_name(text: Str, what: Str, line: Int) -> Name {
   Name { text: unicode.words(text).join(" "), key }
 }
 
-// A key ignores case, spaces, characters that can't be seen, and the style of a quote or a dash.
-// So "MATH 101" is "math101".
 pub fn read_key(text: Str, what: Str, line: Int) -> Text {
   if has_line_break(text) {
     fail Mistake { line, message: "{what} has a line break in it" }
   }
 
+  key_of(text)
+}
+
+// A key ignores case, spaces, characters that can't be seen, and the style of a quote or a dash.
+// So "MATH 101" is "math101".
+pub fn key_of(text: Str) -> Text {
   var visible = ""
   for char in text.chars {
     if not char.is_space() and not unicode.is_default_ignorable(char) {
@@ -65,6 +69,9 @@ table keyboard_form(char: Char) -> Char {
 pub fn has_line_break(text: Str) -> Bool {
   text.char_list().any(char => char is '\n'..='\r' | '\u{85}' | '\u{2028}' | '\u{2029}')
 }
+
+// Other formats use these to separate items, or to begin a comment.
+pub fn has_stray_mark(text: Str) -> Bool { [";", "|", "//"].any(mark => text.contains(mark)) }
 
 expect read_credits("2.67", 1).units == 267
 expect read_credits(each("", "-1", "2.667", "three", "100000.01"), 7) fails Mistake { line: 7, .. }

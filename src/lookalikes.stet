@@ -13,7 +13,7 @@ pub fn find_lookalikes(case: Case) -> List<Lookalike> {
   transfers = case.courses.filter(course => case.is_transfer(course))
   add_pairs(edit found, [rules.school], transfers.map(course => course.school))
 
-  var lists = rules.equivalent_codes.map(codes => Selection.new(codes, rules.equivalents))
+  var lists = rules.equivalent_codes.map(codes => Selection.new(codes, [], rules.equivalents))
   for requirement in rules.requirements { lists.push(requirement.courses) }
 
   // A code that's in both files is a real one.

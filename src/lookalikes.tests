@@ -31,6 +31,11 @@ test "a course and its lab aren't pointed out if either file has both" {
   expect pairs(["BIO 101"], "BIO 101L", "equivalent: BIO 101, BIO 101L") == []
 }
 
+test "a pattern is never pointed out, and nor is a course that one in the same list covers" {
+  expect pairs(["BIO", "BIO 200", "Any CHEM 1"], "any BIO 100-199, any CHEM") == []
+  expect pairs(["BIO 101"], "BIO 101L, any BIO") == []
+}
+
 test "a school is pointed out if it may be ours" {
   rows = ["A,2020-01-01,3,HOME", "A,2020-01-01,3,Away", "A,2020-01-01,3,Home College"]
   expect find_lookalikes(case_of(rows, "requirement: Core\ncredits: 3\ncourses: A"))

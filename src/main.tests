@@ -288,3 +288,58 @@ test "grades under another heading are refused by the header's line" with scenar
     + "or to something without that word if it doesn't hold the grades"
   check_run(courses, rules, refusal(1, message))
 }
+
+test "a pattern covers courses by their subjects and numbers" with scenarios {
+  courses = """
+    course,completed,credits,school
+    ACCT 199,2024-05-10,3,Home College
+    acct200,2024-05-10,3,Home College
+    ACCT-299L,2024-05-10,1,Home College
+    ACCT 300,2024-05-10,3,Home College
+    ACCTG 250,2024-05-10,3,Home College
+    ACCT 2010,2024-05-10,3,Home College
+    POL SCI 090,2024-05-10,3,Home College
+    INTERNSHIP,2024-05-10,2,Home College
+    """
+  rules = """
+    certificate: Test
+    school: Home College
+    transfer cap: 0
+    requirement: Accounting
+    credits: 9
+    courses: any ACCT 200-299
+    requirement: Civics
+    credits: 3
+    courses: Any polsci
+    requirement: Upper level
+    credits: 6
+    courses: any course 300-499
+    """
+  stdout = """
+    Test at Home College, as of 2027-01-06
+    Credits remaining: 8 of 18
+    Transfer credits used: 0 of 0
+
+    Accounting: 5 remaining (needs 9, has 4)
+      acct200      3 cr  2024-05-10  Home College
+      ACCT-299L    1 cr  2024-05-10  Home College
+
+    Civics: met (needs 3, has 3)
+      POL SCI 090  3 cr  2024-05-10  Home College
+
+    Upper level: 3 remaining (needs 6, has 3)
+      ACCT 300     3 cr  2024-05-10  Home College
+
+    Unused courses:
+      ACCT 199     3 cr  2024-05-10  Home College
+        No requirement accepts it.
+      ACCTG 250    3 cr  2024-05-10  Home College
+        No requirement accepts it.
+      ACCT 2010    3 cr  2024-05-10  Home College
+        No requirement accepts it.
+      INTERNSHIP   2 cr  2024-05-10  Home College
+        No requirement accepts it.
+
+    """
+  check_run(courses, rules, CommandResult { stdout })
+}

@@ -42,7 +42,7 @@ pub spec fn Case.are_alike(self, a: Course, b: Course) -> Bool {
   are_equivalent(@certificate.equivalents.lines, a.code.key, b.code.key)
 }
 
-// Whether the requirement lists the course's code, or an equivalent one.
+// Whether the requirement's `courses:` lines cover the course.
 pub spec fn Case.is_listed(self, requirement: Requirement, course: Course) -> Bool {
   requirement.courses.covers(@certificate.equivalents.lines, course.code.key)
 }

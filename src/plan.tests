@@ -62,3 +62,17 @@ test "a code that's pasted with another kind of hyphen is the same code" {
   rules = "requirement: Core\ncredits: 3\ncourses: BIO\u{2011}101"
   expect best_plan(case_of(["BIO-101,2020-01-01,3,Home"], rules)).allocation == [0]
 }
+
+test "a pattern covers a course through a chain of equivalents, none of which was taken" {
+  rules = "equivalent: X 1, Y 1\nequivalent: A 5, Y 1\nrequirement: Core\ncredits: 9\ncourses: "
+  rows = ["X 1,2020-01-01,3,Home"]
+  expect best_plan(case_of(rows, "{rules}any A 2-9")).allocation == [0]
+
+  // One code has to fit both the subject and the range.
+  expect best_plan(case_of(rows, "{rules}any X 2-9")).allocation == [none]
+}
+
+test "fitting the same pattern doesn't make courses equivalent" {
+  rows = ["A 1,2020-01-01,3,Home", "A 2,2020-01-01,3,Home"]
+  expect best_plan(case_of(rows, "{core}courses: any A")).allocation == [0, 0]
+}

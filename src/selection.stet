@@ -1,35 +1,51 @@
-// The courses that a list in the rules covers. Courses are known here by their codes' keys.
+// The courses that a list of codes and patterns covers. Courses are known here by their keys.
 import ./equivalents { Equivalents, are_equivalent }
 import ./fields { Name }
+import ./patterns { Pattern }
 
 pub type Selection {
   pub readonly codes: List<Name>,
-  identities: Set<Text>,  // These are for looking a course up.
+  patterns: List<Pattern>,
+  // These are the identities of its codes, and of those on `equivalent:` lines that fit a pattern.
+  identities: Set<Text>,
 }
 
-// Whether the code, or an equivalent one, is listed.
+// Whether the code, or an equivalent one, is listed or fits a pattern.
 pub spec fn Selection.covers(self, lines: [List<Text>], code: Text) -> Bool {
   opaque
-  any listed in @codes { are_equivalent(lines, listed.key, code) }
+  (any listed in @codes { are_equivalent(lines, listed.key, code) }) or any other: Text {
+    are_equivalent(lines, other, code) and fits_any(@patterns, other)
+  }
 }
 
 // Whether looking a code up with these equivalents finds just what the selection covers.
 pub spec fn Selection.agrees_with(self, equivalents: Equivalents) -> Bool {
   opaque
   every code: Text {
-    @identities.has(equivalents.identity(code)) == @covers(equivalents.lines, code)
+    (@identities.has(equivalents.identity(code)) or fits_any(@patterns, code))
+      == @covers(equivalents.lines, code)
   }
 }
 
-pub fn Selection.new(codes: [Name], equivalents: Equivalents) -> Selection {
-  claim result.codes == codes, result.agrees_with(equivalents)
+pub fn Selection.new(codes: [Name], patterns: [Pattern], equivalents: Equivalents) -> Selection {
+  claim result.codes == codes, result.patterns == patterns, result.agrees_with(equivalents)
 
-  identities = Set.of(codes.map(code => equivalents.identity(code.key)))
-  Selection { codes: copy codes, identities }
+  var identities = Set.of(codes.map(code => equivalents.identity(code.key)))
+  if not patterns.is_empty() {
+    for line in equivalents.lines {
+      for code in line {
+        if fits_any(patterns, code) { identities.add(equivalents.identity(code)) }
+      }
+    }
+  }
+
+  Selection { codes: copy codes, patterns: copy patterns, identities }
 }
 
 pub fn Selection.has(self, equivalents: Equivalents, code: Text) -> Bool {
   claim if @agrees_with(equivalents) { result == @covers(equivalents.lines, code) }
 
-  @identities.has(equivalents.identity(code))
+  @identities.has(equivalents.identity(code)) or fits_any(@patterns, code)
 }
+
+fn fits_any(patterns: [Pattern], code: Text) -> Bool { patterns.any(pattern => pattern.fits(code)) }

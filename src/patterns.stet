@@ -1,0 +1,86 @@
+// Patterns such as `any ACCT 200-299`, which pick courses out by their codes' subjects and numbers.
+import unicode
+import ./fields { Mistake, has_stray_mark, key_of }
+
+// A part that's none fits every code.
+pub type Pattern { subject: Text?, range: Range? }
+
+type Range { low: Number, high: Number }
+
+// A code's number may be too long for an Int. With no leading zeros, the longer of two is larger.
+type Number { length: Size, digits: List<Int> }
+
+Number is Ordered
+
+// `code` is a code's key.
+pub fn Pattern.fits(self, code: Str) -> Bool {
+  if @subject is some(subject) and subject != subject_of(code) { return false }
+  range = @range else return true
+  number_in(code) is some(number) and range.low <= number <= range.high
+}
+
+// All that precedes the first digit, without a final dash.
+fn subject_of(code: Str) -> Str {
+  unicode.split_prefix_where(code, char => not unicode.is_digit(char)).0.trim_suffix("-")
+}
+
+// The first run of digits.
+fn number_in(code: Str) -> Number? {
+  var digits = List<Int>(), has_begun = false
+  for char in code.chars {
+    if unicode.digit_value(char) is some(digit) {
+      has_begun = true
+      if digit > 0 or not digits.is_empty() { digits.push(digit) }
+    } else if has_begun {
+      break
+    }
+  }
+
+  if has_begun { Number { length: digits.size, digits } } else { none }
+}
+
+pub fn is_pattern(item: Str) -> Bool { word_keys(item) is ["any", ..] }
+
+pub fn read_pattern(item: Str, line: Int) -> Pattern {
+  pattern = parse_pattern(item) else fail Mistake {
+    line,
+    message: "expected a pattern like 'any course', 'any ACCT', 'any course 200-299' or "
+      + "'any ACCT 200-299', with no spaces in its subject or its range, but found '{item}'",
+  }
+
+  if pattern.range is some(range) and range.low > range.high {
+    fail Mistake { line, message: "the range in '{item}' runs backward" }
+  }
+
+  pattern
+}
+
+fn parse_pattern(item: Str) -> Pattern? {
+  words = word_keys(item)
+  if words is not ["any", _] | ["any", _, _] or not is_subject(words[1]) { return none }
+  Pattern {
+    subject: if words[1] == "course" { none } else { subject_of(words[1]) },
+    range: if words.get(2) is some(word) { try parse_range(word) } else { none },
+  }
+}
+
+// As in a code, a mark at the start suggests a note, or a wildcard from another format.
+fn is_subject(word: Str) -> Bool {
+  chars = word.char_list()
+  unicode.is_letter(chars[0])
+    and not chars.any(char => unicode.is_digit(char))
+    and not has_stray_mark(word)
+}
+
+fn parse_range(word: Str) -> Range? {
+  (low, high) = word.cut('-')
+  Range { low: try parse_number(low), high: try parse_number(try high) }
+}
+
+fn parse_number(text: Str) -> Number? {
+  if text.char_list().all(char => unicode.is_digit(char)) { number_in(text) } else { none }
+}
+
+fn word_keys(item: Str) -> List<Text> {
+  unicode.words(item).map(word => key_of(word)).filter(key => not key.is_empty())
+}
