@@ -2,7 +2,7 @@
 import unicode
 import ./equivalents { Equivalents }
 import ./fields { Credits, Mistake, Name, has_line_break, has_stray_mark, read_credits, read_name }
-import ./patterns { Pattern, is_pattern, read_pattern }
+import ./patterns { Pattern, is_pattern, looks_like_range, read_pattern }
 import ./selection { Selection }
 
 pub type Certificate {
@@ -202,8 +202,17 @@ fn Entry.equivalent_codes(self) -> List<Name> {
 
 fn Entry.code(self, text: Str) -> Name {
   code = read_name(text, "a course in this list", @line)
+  advice = "; if that really is one code, write it without spaces"
+  if looks_like_range(code.text) {
+    fail @mistake(
+      "a range of courses is written like 'any ACCT 200-299', on a 'courses:' or 'except:' line, "
+        + "but found '{code.text}'{advice}"
+    )
+  }
+
   if not is_one_code(code.text) {
-    fail @mistake("expected one course between commas, but found '{code.text}'")
+    message = "expected one course between commas, but found '{code.text}'"
+    fail @mistake(if is_one_code(code.key) { message + advice } else { message })
   }
 
   code

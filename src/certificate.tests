@@ -1,5 +1,6 @@
 const top = "certificate: Books\nschool: Home\ntransfer cap: 6\n"
 const core = "requirement: Core\ncredits: 3\ncourses: A\n"
+const advice = "; if that really is one code, write it without spaces"
 
 fn mistake_in(text: Str) -> Text {
   _ = parse(text) catch e { return "{e.line}: {e.message}" }
@@ -83,10 +84,14 @@ test "a comment after a value is refused" {
 }
 
 test "a list is refused if an item could be two courses, or a course and a note" {
+  item = each("A 1; A 2", "A;B", "A|B", "A 2// new", "\"A 2\"", "[A 2]")
+  expect mistake_in("{top}{core}{each("courses", "equivalent")}: B 1, {item}")
+    == "7: expected one course between commas, but found '{item}'"
+}
+
+test "an item that would be one code without its spaces is refused with that advice" {
   item = each(
-    "A 1; A 2",
-    "A;B",
-    "A|B",
+    "CSC 108 H1",
     "A 1 A 2",
     "A1\tA2",
     "A 1 or A 2",
@@ -94,14 +99,23 @@ test "a list is refused if an item could be two courses, or a course and a note"
     "A & B",
     "A 1 - 5",
     "A 2 (new)",
-    "A 2// new",
     "A 2 #2024",
-    "\"A 2\"",
-    "[A 2]",
     "A 2 within: 5 years",
   )
-  expect mistake_in("{top}{core}{each("courses", "equivalent")}: B 1, {item}")
-    == "7: expected one course between commas, but found '{item.replace("\t", " ")}'"
+  before = "{top}{core}{each("courses", "equivalent")}: B 1, "
+  expect mistake_in("{before}{item}")
+    == "7: expected one course between commas, but found '{item.replace("\t", " ")}'{advice}"
+  expect mistake_in("{before}{unicode.words(item).join("")}") == "no mistake"
+}
+
+test "a code that ends like a range is refused, unless it's written without spaces" {
+  word = each("200-299", "200\u{2013}299", "101-01", "2xx", "2XX", "1xxx", "200+", "2xx \u{200b}")
+  item = "{each("ACCT", "POL SCI", "A 1 or B")} {word}"
+  before = "{top}{core}{each("courses", "equivalent")}: B 1, "
+  expect mistake_in("{before}{item}")
+    == "7: a range of courses is written like 'any ACCT 200-299', on a 'courses:' or 'except:' "
+      + "line, but found '{item}'{advice}"
+  expect mistake_in("{before}{item.replace(" ", "")}") == "no mistake"
 }
 
 test "a school is refused if it has a note or quotes" {
@@ -121,6 +135,11 @@ test "real names may have marks in them" {
     "01:198:111",
     "BIO-101 L",
     "CSC108H1",
+    "ACCT 101X",
+    "ACCT 101-L",
+    "15-213",
+    "Intro to C++",
+    "Siglo XX",
     "MATH 101(Valley)",
     "Art&Design",
     "Économie 1",

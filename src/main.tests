@@ -343,3 +343,22 @@ test "a pattern covers courses by their subjects and numbers" with scenarios {
     """
   check_run(courses, rules, CommandResult { stdout })
 }
+
+test "a range without 'any' is refused by its line" with scenarios {
+  courses = """
+    course,completed,credits,school
+    ACCT 201,2024-05-10,3,Home College
+    """
+  rules = """
+    certificate: Test
+    school: Home College
+    transfer cap: 0
+    requirement: Accounting
+    credits: 3
+    courses: ACCT 200-299
+    """
+  message = "rules:6: a range of courses is written like 'any ACCT 200-299', "
+    + "on a 'courses:' or 'except:' line, but found 'ACCT 200-299'; "
+    + "if that really is one code, write it without spaces"
+  check_run(courses, rules, refusal(1, message))
+}
