@@ -15,10 +15,16 @@ pub type Certificate {
 }
   claim every requirement in @requirements { requirement.agrees_with(@equivalents) }
 
-pub data Requirement { title: Name, credits: Credits, courses: Selection, max_age_months: Months? }
+pub data Requirement {
+  title: Name,
+  credits: Credits,
+  courses: Selection,
+  exceptions: Selection,
+  max_age_months: Months?,
+}
 
 pub spec fn Requirement.agrees_with(self, equivalents: Equivalents) -> Bool {
-  @courses.agrees_with(equivalents)
+  @courses.agrees_with(equivalents) and @exceptions.agrees_with(equivalents)
 }
 
 // Dates have four-digit years, so no course can be older than this.
@@ -32,6 +38,7 @@ table Label    | text: Str {
   requirement  | "requirement"
   credits      | "credits"
   courses      | "courses"
+  exceptions   | "except"
   recency      | "within"
 }
 
@@ -51,7 +58,7 @@ pub fn parse(text: Str) -> Certificate {
       :requirement => {
         sections.push(Section { line: entry.line, subject: "this requirement", entries: [entry] })
       }
-      :credits | :courses | :recency => {
+      :credits | :courses | :exceptions | :recency => {
         edit section = sections.last()
           else fail entry.mistake("'{entry.label.text}:' has to follow a 'requirement:' line")
         section.entries.push(entry)
@@ -132,9 +139,10 @@ fn read_requirement(section: Section, equivalents: Equivalents) -> Requirement {
   credits = section.one(:credits).credits()
   if section.all(:courses).is_empty() { fail section.missing(:courses) }
   courses = read_selection(section.all(:courses), equivalents)
+  exceptions = read_selection(section.all(:exceptions), equivalents)
   var max_age_months: Months? = none
   if section.at_most_one(:recency) is some(entry) { max_age_months = entry.months() }
-  Requirement { title, credits, courses, max_age_months }
+  Requirement { title, credits, courses, exceptions, max_age_months }
 }
 
 fn read_selection(entries: [Entry], equivalents: Equivalents) -> Selection {

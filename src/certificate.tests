@@ -85,7 +85,7 @@ test "a comment after a value is refused" {
 
 test "a list is refused if an item could be two courses, or a course and a note" {
   item = each("A 1; A 2", "A;B", "A|B", "A 2// new", "\"A 2\"", "[A 2]")
-  expect mistake_in("{top}{core}{each("courses", "equivalent")}: B 1, {item}")
+  expect mistake_in("{top}{core}{each("courses", "except", "equivalent")}: B 1, {item}")
     == "7: expected one course between commas, but found '{item}'"
 }
 
@@ -102,7 +102,7 @@ test "an item that would be one code without its spaces is refused with that adv
     "A 2 #2024",
     "A 2 within: 5 years",
   )
-  before = "{top}{core}{each("courses", "equivalent")}: B 1, "
+  before = "{top}{core}{each("courses", "except", "equivalent")}: B 1, "
   expect mistake_in("{before}{item}")
     == "7: expected one course between commas, but found '{item.replace("\t", " ")}'{advice}"
   expect mistake_in("{before}{unicode.words(item).join("")}") == "no mistake"
@@ -111,7 +111,7 @@ test "an item that would be one code without its spaces is refused with that adv
 test "a code that ends like a range is refused, unless it's written without spaces" {
   word = each("200-299", "200\u{2013}299", "101-01", "2xx", "2XX", "1xxx", "200+", "2xx \u{200b}")
   item = "{each("ACCT", "POL SCI", "A 1 or B")} {word}"
-  before = "{top}{core}{each("courses", "equivalent")}: B 1, "
+  before = "{top}{core}{each("courses", "except", "equivalent")}: B 1, "
   expect mistake_in("{before}{item}")
     == "7: a range of courses is written like 'any ACCT 200-299', on a 'courses:' or 'except:' "
       + "line, but found '{item}'{advice}"
@@ -196,4 +196,11 @@ test "a pattern is refused on an `equivalent:` line, or if it's malformed" {
   expect mistake_in("{top}{core}courses: B, any POL SCI")
     == "7: expected a pattern like 'any course', 'any ACCT', 'any course 200-299' or "
       + "'any ACCT 200-299', with no spaces in its subject or its range, but found 'any POL SCI'"
+}
+
+test "a misplaced or malformed exception is refused" {
+  expect mistake_in("{top}except: A\n{core}") == "4: 'except:' has to follow a 'requirement:' line"
+  expect mistake_in("{top}{core}except:{each("", " B,")}") == "7: a course in this list is blank"
+  expect mistake_in("{top}requirement: Core\ncredits: 3\nexcept: A")
+    == "4: this requirement has no 'courses:' line"
 }

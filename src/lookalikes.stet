@@ -14,13 +14,16 @@ pub fn find_lookalikes(case: Case) -> List<Lookalike> {
   add_pairs(edit found, [rules.school], transfers.map(course => course.school))
 
   var lists = rules.equivalent_codes.map(codes => Selection.new(codes, [], rules.equivalents))
-  for requirement in rules.requirements { lists.push(requirement.courses) }
+  for requirement in rules.requirements {
+    lists.append([requirement.courses, requirement.exceptions])
+  }
 
   // A code that's in both files is a real one.
   taken = Set.of(case.courses.map(course => course.code.key))
   for list in lists {
-    left_out = case.courses.filter(course => not list.has(rules.equivalents, course.code.key))
     unmatched = list.codes.filter(code => not taken.has(code.key))
+    if unmatched.is_empty() { continue }
+    left_out = case.courses.filter(course => not list.has(rules.equivalents, course.code.key))
     add_pairs(edit found, unmatched, left_out.map(course => course.code))
   }
 

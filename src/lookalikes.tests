@@ -36,6 +36,12 @@ test "a pattern is never pointed out, and nor is a course that one in the same l
   expect pairs(["BIO 101"], "BIO 101L, any BIO") == []
 }
 
+test "a slip in an exception is pointed out, since the course would count" {
+  expect pairs(["BIO-290"], "any BIO", "except: BIO 290") == ["BIO 290 ~ BIO-290"]
+  expect pairs(["BIO-290"], "any BIO", "except: BIO 290\nexcept: any BIO 280-299") == []
+  expect pairs(["BIO 290", "BIO 290L"], "any BIO", "except: BIO 290") == []
+}
+
 test "a school is pointed out if it may be ours" {
   rows = ["A,2020-01-01,3,HOME", "A,2020-01-01,3,Away", "A,2020-01-01,3,Home College"]
   expect find_lookalikes(case_of(rows, "requirement: Core\ncredits: 3\ncourses: A"))

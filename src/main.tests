@@ -362,3 +362,67 @@ test "a range without 'any' is refused by its line" with scenarios {
     + "if that really is one code, write it without spaces"
   check_run(courses, rules, refusal(1, message))
 }
+
+test "an exception covers a course's equivalents, for its own requirement" with scenarios {
+  courses = """
+    course,completed,credits,school
+    ACC 21,2024-05-10,4,Valley State
+    ACCT 210,2023-05-12,3,Home College
+    ACC 29,2024-05-10,3,Valley State
+    PE 101,2024-05-10,1,Home College
+    ART 100,2024-05-10,2,Home College
+    """
+  rules = """
+    certificate: Test
+    school: Home College
+    transfer cap: 9
+    equivalent: ACCT 210, ACC 21
+    equivalent: ACCT 290, ACC 29
+    requirement: Electives
+    credits: 5
+    courses: any course
+    except: any PE
+    requirement: Accounting
+    credits: 9
+    courses: any ACCT 200-299
+    except: ACCT 290
+    """
+  stdout = """
+    Test at Home College, as of 2027-01-06
+    Credits remaining: 5 of 14
+    Transfer credits used: 7 of 9
+
+    Electives: met (needs 5, has 5)
+      ACC 29    3 cr  2024-05-10  Valley State (transfer)
+      ART 100   2 cr  2024-05-10  Home College
+
+    Accounting: 5 remaining (needs 9, has 4)
+      ACC 21    4 cr  2024-05-10  Valley State (transfer)
+
+    Unused courses:
+      ACCT 210  3 cr  2023-05-12  Home College
+        An equivalent counts instead: ACC 21 of 2024-05-10.
+      PE 101    1 cr  2024-05-10  Home College
+        Excluded from Electives.
+
+    """
+  check_run(courses, rules, CommandResult { stdout })
+}
+
+test "a backward range is refused by its line" with scenarios {
+  courses = """
+    course,completed,credits,school
+    ACCT 201,2024-05-10,3,Home College
+    """
+  rules = """
+    certificate: Test
+    school: Home College
+    transfer cap: 0
+    requirement: Accounting
+    credits: 3
+    courses: any ACCT
+    except: any ACCT 299-200
+    """
+  message = "rules:7: the range in 'any ACCT 299-200' runs backward"
+  check_run(courses, rules, refusal(1, message))
+}

@@ -47,8 +47,14 @@ pub spec fn Case.is_listed(self, requirement: Requirement, course: Course) -> Bo
   requirement.courses.covers(@certificate.equivalents.lines, course.code.key)
 }
 
+// Whether its `except:` lines do.
+pub spec fn Case.is_excepted(self, requirement: Requirement, course: Course) -> Bool {
+  requirement.exceptions.covers(@certificate.equivalents.lines, course.code.key)
+}
+
 pub spec fn Case.may_count(self, requirement: Requirement, course: Course) -> Bool {
   @is_listed(requirement, course)
+    and not @is_excepted(requirement, course)
     and course.completed <= @as_of
     and not earns_no_credit(course)
     and not has_expired(course, requirement, @as_of)
@@ -178,11 +184,18 @@ pub fn Case.identity(self, course: Course) -> Text {
   @certificate.equivalents.identity(course.code.key)
 }
 
-pub fn Case.accepts(self, requirement: Requirement, course: Course) -> Bool {
+pub fn Case.lists(self, requirement: Requirement, course: Course) -> Bool {
   proved require requirement.agrees_with(@certificate.equivalents)
   claim result == @is_listed(requirement, course)
 
   requirement.courses.has(@certificate.equivalents, course.code.key)
+}
+
+pub fn Case.excepts(self, requirement: Requirement, course: Course) -> Bool {
+  proved require requirement.agrees_with(@certificate.equivalents)
+  claim result == @is_excepted(requirement, course)
+
+  requirement.exceptions.has(@certificate.equivalents, course.code.key)
 }
 
 // If the course is too old for the requirement, returns the last day on which it counted.
@@ -203,7 +216,8 @@ fn Case.can_fill(self, requirement: Requirement, course: Course) -> Bool {
 
   course.completed <= @as_of
     and course.grade.earns_credit
-    and @accepts(requirement, course)
+    and @lists(requirement, course)
+    and not @excepts(requirement, course)
     and @expiry(requirement, course) is none
 }
 

@@ -76,3 +76,16 @@ test "fitting the same pattern doesn't make courses equivalent" {
   rows = ["A 1,2020-01-01,3,Home", "A 2,2020-01-01,3,Home"]
   expect best_plan(case_of(rows, "{core}courses: any A")).allocation == [0, 0]
 }
+
+test "an exception wins, however it and the list come to cover the course" {
+  listed = each("X 1", "Y 2", "any X", "any Y", "any course")
+  excepted = each("X 1", "Y 2", "any X", "any course 2-2")
+  rules = "equivalent: X 1, Y 2\n{core}except: {excepted}\nexcept: Z 3\ncourses: {listed}"
+  rows = ["X 1,2020-01-01,3,Home", "A,2020-01-01,3,Home"]
+  expect best_plan(case_of(rows, rules)).allocation == [none, 0]
+}
+
+test "an exception affects only its own requirement" {
+  rules = "{core}except: A\nrequirement: Other\ncredits: 2\ncourses: A"
+  expect best_plan(case_of(["A,2020-01-01,3,Home"], rules)).allocation == [1]
+}

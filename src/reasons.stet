@@ -10,6 +10,7 @@ pub type Reason =
   | not_yet_completed
   | not_passed
   | not_accepted
+  | excluded(requirement: Size)
   | expired(requirement: Size, last_day: Date)
   | no_credits
   | equivalent_counts(course: Size)
@@ -22,8 +23,12 @@ pub spec fn Reason.is_true(self, case: Case, plan: Plan, course: Course) -> Bool
     :not_yet_completed => course.completed > case.as_of
     :not_passed => earns_no_credit(course)
     :not_accepted => every requirement in requirements { not case.is_listed(requirement, course) }
+    :excluded(at) => at < requirements.size
+      and case.is_listed(requirements[at], course)
+      and case.is_excepted(requirements[at], course)
     :expired(at, last_day) => at < requirements.size
       and case.is_listed(requirements[at], course)
+      and not case.is_excepted(requirements[at], course)
       and last_day < case.as_of
       and every day: Date {
         has_expired(course, requirements[at], day) == (day > last_day)
@@ -47,7 +52,7 @@ pub spec fn Reason.is_about(self, case: Case, course: Course, at: Int) -> Bool {
   match self {
     :not_yet_completed | :not_passed => true
     :not_accepted => false
-    :expired(place, _) => place == at
+    :excluded(place) | :expired(place, _) => place == at
     :no_credits | :equivalent_counts(_) | :already_met(_) | :over_cap =>
       case.certificate.requirements.get(at) is some(requirement)
         and case.may_count(requirement, course)
@@ -77,7 +82,8 @@ pub spec fn is_every_place(case: Case, course: Course, places: [Size]) -> Bool {
   }
 }
 
-// Gives each requirement that the course is too old for, and then what keeps it from the rest.
+// Gives each requirement that lists the course but turns it down, and then what keeps it from the
+// rest.
 pub fn why_unused(case: Case, plan: Plan, unused: Size) -> List<Reason> {
   proved require case.is_best(plan),
     unused < case.courses.size,
@@ -119,9 +125,9 @@ pub fn why_unused(case: Case, plan: Plan, unused: Size) -> List<Reason> {
       }
     }
 
-    if not case.accepts(requirement, course) { continue }
-    if case.expiry(requirement, course) is some(last_day) {
-      reasons.push(:expired(at, last_day))
+    if not case.lists(requirement, course) { continue }
+    if objection(case, at, course) is some(reason) {
+      reasons.push(reason)
     } else {
       could_fill.push(at)
     }
@@ -129,6 +135,14 @@ pub fn why_unused(case: Case, plan: Plan, unused: Size) -> List<Reason> {
 
   if not could_fill.is_empty() { reasons.push(obstacle(case, plan, unused, could_fill)) }
   if reasons.is_empty() { [:not_accepted] } else { reasons }
+}
+
+// The first of the requirement's own rules that the course breaks, if it breaks any.
+fn objection(case: Case, at: Size, course: Course) -> Reason? {
+  requirement = case.certificate.requirements[at]
+  if case.excepts(requirement, course) { return :excluded(at) }
+  if case.expiry(requirement, course) is some(last_day) { return :expired(at, last_day) }
+  none
 }
 
 fn obstacle(case: Case, plan: Plan, unused: Size, could_fill: [Size]) -> Reason {

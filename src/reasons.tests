@@ -38,6 +38,11 @@ test "a course may be too old for one requirement, and not needed in another" {
     == [:expired(0, last_day), :already_met([1])]
 }
 
+test "an exception is given before expiry, and only by a requirement that lists the course" {
+  expect explain(["A,2010-03-04,3,Home"], "{core}except: A") == [:excluded(0)]
+  expect explain(["Z,2026-01-01,3,Home"], "{core}except: Z") == [:not_accepted]
+}
+
 test "every unused course has a reason, and every used one is needed" (seed: u64) {
   case = random_case(seed)
   plan = best_plan(case)

@@ -96,6 +96,7 @@ fn sentence(case: Case, plan: Plan, course: Course, reason: Reason) -> Text {
     :not_yet_completed => "Not yet completed on {case.as_of}."
     :not_passed => "Its grade, {course.grade.text}, earns no credit."
     :not_accepted => "No requirement accepts it."
+    :excluded(at) => "Excluded from {requirements[at].title.text}."
     :expired(at, last_day) => "Expired for {requirements[at].title.text} after {last_day}."
     :no_credits => "It carries no credits."
     :equivalent_counts(at) => {
