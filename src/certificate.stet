@@ -2,6 +2,7 @@
 import unicode
 import ./equivalents { Equivalents }
 import ./fields { Credits, Mistake, Name, has_line_break, has_stray_mark, read_credits, read_name }
+import ./grades { Minimum, parse_minimum }
 import ./patterns { Pattern, is_pattern, looks_like_range, read_pattern }
 import ./selection { Selection }
 
@@ -21,6 +22,7 @@ pub data Requirement {
   courses: Selection,
   exceptions: Selection,
   max_age_months: Months?,
+  minimum_grade: Minimum?,
 }
 
 pub spec fn Requirement.agrees_with(self, equivalents: Equivalents) -> Bool {
@@ -30,16 +32,17 @@ pub spec fn Requirement.agrees_with(self, equivalents: Equivalents) -> Bool {
 // Dates have four-digit years, so no course can be older than this.
 pub type Months = Int where 0 <= it <= 120_000
 
-table Label    | text: Str {
-  certificate  | "certificate"
-  school       | "school"
-  transfer_cap | "transfer cap"
-  equivalent   | "equivalent"
-  requirement  | "requirement"
-  credits      | "credits"
-  courses      | "courses"
-  exceptions   | "except"
-  recency      | "within"
+table Label     | text: Str {
+  certificate   | "certificate"
+  school        | "school"
+  transfer_cap  | "transfer cap"
+  equivalent    | "equivalent"
+  requirement   | "requirement"
+  credits       | "credits"
+  courses       | "courses"
+  exceptions    | "except"
+  recency       | "within"
+  minimum_grade | "minimum grade"
 }
 
 type Entry { line: Int, label: Label, value: Text }
@@ -58,7 +61,7 @@ pub fn parse(text: Str) -> Certificate {
       :requirement => {
         sections.push(Section { line: entry.line, subject: "this requirement", entries: [entry] })
       }
-      :credits | :courses | :exceptions | :recency => {
+      :credits | :courses | :exceptions | :recency | :minimum_grade => {
         edit section = sections.last()
           else fail entry.mistake("'{entry.label.text}:' has to follow a 'requirement:' line")
         section.entries.push(entry)
@@ -142,7 +145,8 @@ fn read_requirement(section: Section, equivalents: Equivalents) -> Requirement {
   exceptions = read_selection(section.all(:exceptions), equivalents)
   var max_age_months: Months? = none
   if section.at_most_one(:recency) is some(entry) { max_age_months = entry.months() }
-  Requirement { title, credits, courses, exceptions, max_age_months }
+  minimum_grade = section.minimum(:minimum_grade)
+  Requirement { title, credits, courses, exceptions, max_age_months, minimum_grade }
 }
 
 fn read_selection(entries: [Entry], equivalents: Equivalents) -> Selection {
@@ -177,6 +181,15 @@ fn Section.one(self, label: Label) -> Entry { @at_most_one(label) else fail @mis
 
 fn Section.missing(self, label: Label) -> Mistake {
   Mistake { line: @line, message: "{@subject} has no '{label.text}:' line" }
+}
+
+fn Section.minimum(self, label: Label) -> Minimum? {
+  entry = try @at_most_one(label)
+  minimum = parse_minimum(entry.value) else fail entry.mistake(
+    "expected a letter grade from A+ to D-, and then any of P, S, CR and TR, with commas between, "
+      + "but found '{entry.value}'"
+  )
+  minimum
 }
 
 fn Entry.mistake(self, message: Str) -> Mistake { Mistake { line: @line, message } }

@@ -204,3 +204,13 @@ test "a misplaced or malformed exception is refused" {
   expect mistake_in("{top}requirement: Core\ncredits: 3\nexcept: A")
     == "4: this requirement has no 'courses:' line"
 }
+
+test "a misplaced, malformed or repeated minimum grade is refused" {
+  expect mistake_in("{top}minimum grade: C\n{core}")
+    == "4: 'minimum grade:' has to follow a 'requirement:' line"
+  expect mistake_in("{top}{core}minimum grade: C or better")
+    == "7: expected a letter grade from A+ to D-, and then any of P, S, CR and TR, "
+      + "with commas between, but found 'C or better'"
+  expect mistake_in("{top}{core}minimum grade: C\nMinimum Grade: C")
+    == "8: this requirement already has a 'minimum grade:' line"
+}

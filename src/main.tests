@@ -426,3 +426,112 @@ test "a backward range is refused by its line" with scenarios {
   message = "rules:7: the range in 'any ACCT 299-200' runs backward"
   check_run(courses, rules, refusal(1, message))
 }
+
+test "each row has to meet a requirement's minimum by its own grade" with scenarios {
+  courses = """
+    course,completed,credits,school,grade
+    ACCT 101,2023-05-12,4,Home College,D
+    ACCT 101,2024-05-10,3,Home College,C
+    ACCT 102,2024-05-10,3,Home College,c-
+    ACCT 103,2024-05-10,3,Valley State,TR
+    ACCT 104,2024-05-10,3,Home College,P
+    ACCT 105,2024-05-10,3,Home College,
+    ACCT 201,2024-05-10,3,Home College,D-
+    """
+  rules = """
+    certificate: Test
+    school: Home College
+    transfer cap: 6
+    requirement: Accounting
+    credits: 12
+    courses: any ACCT
+    minimum grade: C, TR
+    requirement: Electives
+    credits: 3
+    courses: any course 200-299
+    """
+  stdout = """
+    Test at Home College, as of 2027-01-06
+    Credits remaining: 6 of 15
+    Transfer credits used: 3 of 6
+
+    Accounting: 6 remaining (needs 12, has 6)
+      ACCT 101  3 cr  2024-05-10  Home College
+      ACCT 103  3 cr  2024-05-10  Valley State (transfer)
+
+    Electives: met (needs 3, has 3)
+      ACCT 201  3 cr  2024-05-10  Home College
+
+    Unused courses:
+      ACCT 101  4 cr  2023-05-12  Home College
+        Its grade, D, doesn't meet the minimum of C for Accounting.
+      ACCT 102  3 cr  2024-05-10  Home College
+        Its grade, C-, doesn't meet the minimum of C for Accounting.
+      ACCT 104  3 cr  2024-05-10  Home College
+        Its grade, P, doesn't meet the minimum of C for Accounting.
+      ACCT 105  3 cr  2024-05-10  Home College
+        It has no grade to meet the minimum of C for Accounting.
+
+    """
+  check_run(courses, rules, CommandResult { stdout })
+}
+
+test "each requirement that covers an unused course gives its first objection" with scenarios {
+  courses = """
+    course,completed,credits,school,grade
+    CIS 110,2020-05-08,2,Home College,D
+    ART 100,2024-05-10,3,Home College,A
+    """
+  rules = """
+    certificate: Test
+    school: Home College
+    transfer cap: 0
+    requirement: Electives
+    credits: 3
+    courses: any course
+    requirement: Programming
+    credits: 3
+    courses: any CIS
+    minimum grade: C-
+    requirement: Software
+    credits: 3
+    courses: CIS 110
+    except: any CIS 100-119
+    minimum grade: C
+    within: 3 years
+    requirement: Systems
+    credits: 3
+    courses: any CIS 100-199
+    minimum grade: C
+    within: 5 years
+    requirement: Writing
+    credits: 3
+    courses: any ENG
+    except: CIS 110
+    """
+  stdout = """
+    Test at Home College, as of 2027-01-06
+    Credits remaining: 12 of 15
+    Transfer credits used: 0 of 0
+
+    Electives: met (needs 3, has 3)
+      ART 100  3 cr  2024-05-10  Home College
+
+    Programming: 3 remaining (needs 3, has 0)
+
+    Software: 3 remaining (needs 3, has 0)
+
+    Systems: 3 remaining (needs 3, has 0)
+
+    Writing: 3 remaining (needs 3, has 0)
+
+    Unused courses:
+      CIS 110  2 cr  2020-05-08  Home College
+        Its grade, D, doesn't meet the minimum of C- for Programming.
+        Excluded from Software.
+        Expired for Systems after 2025-05-08.
+        Not needed. Already met: Electives.
+
+    """
+  check_run(courses, rules, CommandResult { stdout })
+}

@@ -58,6 +58,7 @@ pub spec fn Case.may_count(self, requirement: Requirement, course: Course) -> Bo
     and course.completed <= @as_of
     and not earns_no_credit(course)
     and not has_expired(course, requirement, @as_of)
+    and course.grade.meets(requirement.minimum_grade)
 }
 
 pub spec fn earns_no_credit(course: Course) -> Bool {
@@ -219,6 +220,7 @@ fn Case.can_fill(self, requirement: Requirement, course: Course) -> Bool {
     and @lists(requirement, course)
     and not @excepts(requirement, course)
     and @expiry(requirement, course) is none
+    and course.grade.missed(requirement.minimum_grade) is none
 }
 
 fn Case.candidates(self) -> List<Candidate> {

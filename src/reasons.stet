@@ -3,6 +3,7 @@ part proofs/reasons
 
 import time { Date }
 import ./allocation { is_used }
+import ./grades { Grade }
 import ./plan { Case, Plan, earns_no_credit, has_expired }
 import ./transcript { Course }
 
@@ -12,6 +13,7 @@ pub type Reason =
   | not_accepted
   | excluded(requirement: Size)
   | expired(requirement: Size, last_day: Date)
+  | below_minimum(requirement: Size, letter: Grade)
   | no_credits
   | equivalent_counts(course: Size)
   | already_met(requirements: List<Size>)
@@ -33,6 +35,12 @@ pub spec fn Reason.is_true(self, case: Case, plan: Plan, course: Course) -> Bool
       and every day: Date {
         has_expired(course, requirements[at], day) == (day > last_day)
       }
+    :below_minimum(at, letter) => at < requirements.size
+      and case.is_listed(requirements[at], course)
+      and not case.is_excepted(requirements[at], course)
+      and not has_expired(course, requirements[at], case.as_of)
+      and not course.grade.meets(requirements[at].minimum_grade)
+      and requirements[at].minimum_grade?.letter == letter
     :no_credits => course.credits == 0 and may_count_somewhere(case, course)
     :equivalent_counts(at) => at < case.courses.size
       and is_used(plan.allocation, at)
@@ -52,7 +60,7 @@ pub spec fn Reason.is_about(self, case: Case, course: Course, at: Int) -> Bool {
   match self {
     :not_yet_completed | :not_passed => true
     :not_accepted => false
-    :excluded(place) | :expired(place, _) => place == at
+    :excluded(place) | :expired(place, _) | :below_minimum(place, _) => place == at
     :no_credits | :equivalent_counts(_) | :already_met(_) | :over_cap =>
       case.certificate.requirements.get(at) is some(requirement)
         and case.may_count(requirement, course)
@@ -142,7 +150,7 @@ fn objection(case: Case, at: Size, course: Course) -> Reason? {
   requirement = case.certificate.requirements[at]
   if case.excepts(requirement, course) { return :excluded(at) }
   if case.expiry(requirement, course) is some(last_day) { return :expired(at, last_day) }
-  none
+  :below_minimum(at, try course.grade.missed(requirement.minimum_grade))
 }
 
 fn obstacle(case: Case, plan: Plan, unused: Size, could_fill: [Size]) -> Reason {

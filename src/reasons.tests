@@ -43,6 +43,12 @@ test "an exception is given before expiry, and only by a requirement that lists 
   expect explain(["Z,2026-01-01,3,Home"], "{core}except: Z") == [:not_accepted]
 }
 
+test "without a column of grades no course meets a minimum, but expiry is given first" {
+  rules = "{core}minimum grade: D-, P, S, CR, TR"
+  expect explain(["A,2026-01-01,3,Home"], rules) == [:below_minimum(0, :d_minus)]
+  expect explain(["A,2010-03-04,3,Home"], rules) == [:expired(0, last_day)]
+}
+
 test "every unused course has a reason, and every used one is needed" (seed: u64) {
   case = random_case(seed)
   plan = best_plan(case)

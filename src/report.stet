@@ -2,6 +2,7 @@
 import printf
 import unicode
 import ./fields { amount }
+import ./grades { Grade }
 import ./lookalikes { find_lookalikes }
 import ./plan { Case, Plan }
 import ./reasons { Reason, why_unused }
@@ -98,6 +99,7 @@ fn sentence(case: Case, plan: Plan, course: Course, reason: Reason) -> Text {
     :not_accepted => "No requirement accepts it."
     :excluded(at) => "Excluded from {requirements[at].title.text}."
     :expired(at, last_day) => "Expired for {requirements[at].title.text} after {last_day}."
+    :below_minimum(at, letter) => below_minimum(course.grade, letter, requirements[at].title.text)
     :no_credits => "It carries no credits."
     :equivalent_counts(at) => {
       other = case.courses[at]
@@ -113,4 +115,10 @@ fn sentence(case: Case, plan: Plan, course: Course, reason: Reason) -> Text {
       "It would bring transfer credits to {total}, over the cap of {cap}."
     }
   }
+}
+
+fn below_minimum(grade: Grade, minimum: Grade, purpose: Str) -> Text {
+  ending = "meet the minimum of {minimum.text} for {purpose}."
+  if grade == :blank { return "It has no grade to {ending}" }
+  "Its grade, {grade.text}, doesn't {ending}"
 }
