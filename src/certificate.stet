@@ -10,6 +10,7 @@ pub type Certificate {
   pub readonly title: Name,
   pub readonly school: Name,  // A course from any other school is a transfer.
   pub readonly transfer_cap: Credits,
+  pub readonly transfer_grade: Minimum?,
   pub readonly requirements: List<Requirement>,
   pub readonly equivalents: Equivalents,
   pub readonly equivalent_codes: List<List<Name>>,  // These are the lines as they were written.
@@ -32,17 +33,18 @@ pub spec fn Requirement.agrees_with(self, equivalents: Equivalents) -> Bool {
 // Dates have four-digit years, so no course can be older than this.
 pub type Months = Int where 0 <= it <= 120_000
 
-table Label     | text: Str {
-  certificate   | "certificate"
-  school        | "school"
-  transfer_cap  | "transfer cap"
-  equivalent    | "equivalent"
-  requirement   | "requirement"
-  credits       | "credits"
-  courses       | "courses"
-  exceptions    | "except"
-  recency       | "within"
-  minimum_grade | "minimum grade"
+table Label      | text: Str {
+  certificate    | "certificate"
+  school         | "school"
+  transfer_cap   | "transfer cap"
+  transfer_grade | "transfer grade"
+  equivalent     | "equivalent"
+  requirement    | "requirement"
+  credits        | "credits"
+  courses        | "courses"
+  exceptions     | "except"
+  recency        | "within"
+  minimum_grade  | "minimum grade"
 }
 
 type Entry { line: Int, label: Label, value: Text }
@@ -54,10 +56,12 @@ pub fn parse(text: Str) -> Certificate {
   var general = Section { line: 1, subject: "the certificate" }, sections = List<Section>()
   for entry in read_entries(text) {
     match entry.label {
-      :transfer_cap if not sections.is_empty() => fail entry.mistake(
-        "the transfer cap covers the whole certificate, and goes before the first requirement"
+      :transfer_cap | :transfer_grade if not sections.is_empty() => fail entry.mistake(
+        "the {entry.label.text} covers the whole certificate, and goes before the first requirement"
       )
-      :certificate | :school | :transfer_cap | :equivalent => general.entries.push(entry)
+      :certificate | :school | :transfer_cap | :transfer_grade | :equivalent => {
+        general.entries.push(entry)
+      }
       :requirement => {
         sections.push(Section { line: entry.line, subject: "this requirement", entries: [entry] })
       }
@@ -72,6 +76,7 @@ pub fn parse(text: Str) -> Certificate {
   title = general.one(:certificate).name()
   school = general.one(:school).school()
   transfer_cap = general.one(:transfer_cap).credits()
+  transfer_grade = general.minimum(:transfer_grade)
   equivalent_codes = general.all(:equivalent).map(entry => entry.equivalent_codes())
   equivalents = Equivalents.new(equivalent_codes.map(codes => codes.map(code => code.key)))
   if sections.is_empty() { fail general.missing(:requirement) }
@@ -86,7 +91,15 @@ pub fn parse(text: Str) -> Certificate {
     requirements.push(requirement)
   }
 
-  Certificate { title, school, transfer_cap, requirements, equivalents, equivalent_codes }
+  Certificate {
+    title,
+    school,
+    transfer_cap,
+    transfer_grade,
+    requirements,
+    equivalents,
+    equivalent_codes,
+  }
 }
 
 fn read_entries(text: Str) -> List<Entry> {

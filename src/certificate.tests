@@ -214,3 +214,12 @@ test "a misplaced, malformed or repeated minimum grade is refused" {
   expect mistake_in("{top}{core}minimum grade: C\nMinimum Grade: C")
     == "8: this requirement already has a 'minimum grade:' line"
 }
+
+test "a misplaced, malformed or repeated transfer grade is refused" {
+  expect mistake_in("{top}{core}transfer grade: C")
+    == "7: the transfer grade covers the whole certificate, and goes before the first requirement"
+  expect mistake_in("{top}transfer grade:{each("", " TR")}\n{core}")
+    .starts_with("4: expected a letter grade")
+  expect mistake_in("{top}transfer grade: C\ntransfer grade: C\n{core}")
+    == "5: the certificate already has a 'transfer grade:' line"
+}

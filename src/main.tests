@@ -535,3 +535,58 @@ test "each requirement that covers an unused course gives its first objection" w
     """
   check_run(courses, rules, CommandResult { stdout })
 }
+
+test "a transfer has to meet both the transfer grade and a requirement's minimum" with scenarios {
+  courses = """
+    course,completed,credits,school,grade
+    ENG 101,2024-05-10,3,Valley State,C+
+    ENG 102,2024-05-10,3,Valley State,P
+    ART 100,2024-05-10,3,Home College,D
+    BUS 110,2024-05-10,3,Valley State,D
+    BUS 120,2024-05-10,3,Valley State,
+    BUS 130,2024-05-10,3,Valley State,F
+    BUS 140,2027-05-14,3,Valley State,
+    ENG 201,2024-05-10,4,Valley State,TR
+    """
+  rules = """
+    certificate: Test
+    school: Home College
+    transfer cap: 3
+    transfer grade: C, TR
+    requirement: Writing
+    credits: 3
+    courses: any ENG
+    minimum grade: B, P
+    requirement: Electives
+    credits: 9
+    courses: any course
+    """
+  stdout = """
+    Test at Home College, as of 2027-01-06
+    Credits remaining: 6 of 12
+    Transfer credits used: 3 of 3
+
+    Writing: 3 remaining (needs 3, has 0)
+
+    Electives: 3 remaining (needs 9, has 6)
+      ENG 101  3 cr  2024-05-10  Valley State (transfer)
+      ART 100  3 cr  2024-05-10  Home College
+
+    Unused courses:
+      ENG 102  3 cr  2024-05-10  Valley State (transfer)
+        Its grade, P, doesn't meet the minimum of C for transfer.
+      BUS 110  3 cr  2024-05-10  Valley State (transfer)
+        Its grade, D, doesn't meet the minimum of C for transfer.
+      BUS 120  3 cr  2024-05-10  Valley State (transfer)
+        It has no grade to meet the minimum of C for transfer.
+      BUS 130  3 cr  2024-05-10  Valley State (transfer)
+        Its grade, F, earns no credit.
+      BUS 140  3 cr  2027-05-14  Valley State (transfer)
+        Not yet completed on 2027-01-06.
+      ENG 201  4 cr  2024-05-10  Valley State (transfer)
+        Its grade, TR, doesn't meet the minimum of B for Writing.
+        It would bring transfer credits to 7, over the cap of 3.
+
+    """
+  check_run(courses, rules, CommandResult { stdout })
+}

@@ -7,6 +7,7 @@ import ./certificate { Certificate, Requirement }
 import ./equivalents { are_equivalent, on_one_line, share_a_line }
 import ./search { Progress }
 import ./transcript { Course }
+import ./grades { Grade }
 
 pub data Case { courses: List<Course>, certificate: Certificate, as_of: Date }
 
@@ -59,6 +60,12 @@ pub spec fn Case.may_count(self, requirement: Requirement, course: Course) -> Bo
     and not earns_no_credit(course)
     and not has_expired(course, requirement, @as_of)
     and course.grade.meets(requirement.minimum_grade)
+    and not @misses_transfer_grade(course)
+}
+
+pub spec fn Case.misses_transfer_grade(self, course: Course) -> Bool {
+  course.school.key != @certificate.school.key
+    and not course.grade.meets(@certificate.transfer_grade)
 }
 
 pub spec fn earns_no_credit(course: Course) -> Bool {
@@ -211,6 +218,11 @@ pub fn Case.expiry(self, requirement: Requirement, course: Course) -> Date? {
   if last_day < @as_of { last_day } else { none }
 }
 
+// If the course is a transfer that misses the transfer grade, returns that grade's letter.
+pub fn Case.missed_transfer_grade(self, course: Course) -> Grade? {
+  if @is_transfer(course) { course.grade.missed(@certificate.transfer_grade) } else { none }
+}
+
 fn Case.can_fill(self, requirement: Requirement, course: Course) -> Bool {
   proved require requirement.agrees_with(@certificate.equivalents)
   claim result == @may_count(requirement, course)
@@ -221,6 +233,7 @@ fn Case.can_fill(self, requirement: Requirement, course: Course) -> Bool {
     and not @excepts(requirement, course)
     and @expiry(requirement, course) is none
     and course.grade.missed(requirement.minimum_grade) is none
+    and @missed_transfer_grade(course) is none
 }
 
 fn Case.candidates(self) -> List<Candidate> {

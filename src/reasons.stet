@@ -10,6 +10,7 @@ import ./transcript { Course }
 pub type Reason =
   | not_yet_completed
   | not_passed
+  | below_transfer_grade(letter: Grade)
   | not_accepted
   | excluded(requirement: Size)
   | expired(requirement: Size, last_day: Date)
@@ -24,6 +25,8 @@ pub spec fn Reason.is_true(self, case: Case, plan: Plan, course: Course) -> Bool
   match self {
     :not_yet_completed => course.completed > case.as_of
     :not_passed => earns_no_credit(course)
+    :below_transfer_grade(letter) =>
+      case.misses_transfer_grade(course) and case.certificate.transfer_grade?.letter == letter
     :not_accepted => every requirement in requirements { not case.is_listed(requirement, course) }
     :excluded(at) => at < requirements.size
       and case.is_listed(requirements[at], course)
@@ -58,7 +61,7 @@ pub spec fn Reason.is_true(self, case: Case, plan: Plan, course: Course) -> Bool
 // Whether the reason says what keeps the course out of this requirement, which lists it.
 pub spec fn Reason.is_about(self, case: Case, course: Course, at: Int) -> Bool {
   match self {
-    :not_yet_completed | :not_passed => true
+    :not_yet_completed | :not_passed | :below_transfer_grade(_) => true
     :not_accepted => false
     :excluded(place) | :expired(place, _) | :below_minimum(place, _) => place == at
     :no_credits | :equivalent_counts(_) | :already_met(_) | :over_cap =>
@@ -113,12 +116,20 @@ pub fn why_unused(case: Case, plan: Plan, unused: Size) -> List<Reason> {
     ]
   }
 
+  // Any other transfer that misses the transfer grade is told only that.
+  claim if case.misses_transfer_grade(case.courses[unused])
+      and not earns_no_credit(case.courses[unused])
+      and case.courses[unused].completed <= case.as_of {
+    result is [:below_transfer_grade(_)]
+  }
+
   claim never panics
   claim terminates
 
   course = case.courses[unused]
   if course.completed > case.as_of { return [:not_yet_completed] }
   if not course.grade.earns_credit { return [:not_passed] }
+  if case.missed_transfer_grade(course) is some(letter) { return [:below_transfer_grade(letter)] }
 
   var reasons = List<Reason>(), could_fill = List<Size>()
   for at, requirement in case.certificate.requirements {

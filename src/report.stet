@@ -96,6 +96,7 @@ fn sentence(case: Case, plan: Plan, course: Course, reason: Reason) -> Text {
   match reason {
     :not_yet_completed => "Not yet completed on {case.as_of}."
     :not_passed => "Its grade, {course.grade.text}, earns no credit."
+    :below_transfer_grade(letter) => below_minimum(course.grade, letter, "transfer")
     :not_accepted => "No requirement accepts it."
     :excluded(at) => "Excluded from {requirements[at].title.text}."
     :expired(at, last_day) => "Expired for {requirements[at].title.text} after {last_day}."
