@@ -10,15 +10,23 @@ from datetime import date, timedelta
 from decimal import Decimal
 
 Course = namedtuple("Course", "code family completed credits school grade", defaults=[""])
-Requirement = namedtuple("Requirement", "name credits families months")
+Requirement = namedtuple(
+    "Requirement",
+    "name credits families months patterns excepted_families excepted_patterns minimum",
+    defaults=[(), (), (), None],
+)
+
+# `numbers` is a range or None. A minimum is a list of grades, as it's written.
+Pattern = namedtuple("Pattern", "subject numbers")
 
 # Codes such as 'K7 a' and 'K7 c' are in family 7, and are equivalent. Each of `links` is the codes
 # on one `equivalent:` line, and together they join each family's codes, and no others.
-Case = namedtuple("Case", "courses requirements links cap as_of")
+Case = namedtuple("Case", "courses requirements links cap as_of transfer_grade", defaults=[None])
 
 AS_OF = date(2027, 1, 6)
 MIXES = ["3", "3 4", "1 2 3 4 5", "1.5 2.5 3 4.5", "2 2.67 3 3.33 4"]
 PASSING = ["", "P", "S", "CR", "TR"] + [letter + sign for letter in "ABCD" for sign in ["", "+", "-"]]
+LETTERS = "A+ A A- B+ B B- C+ C C- D+ D D-".split()
 NO_CREDIT = "F W WF WP I IP NP NC U AU".split()
 
 # Limits are hardest to get right around the ends of months and years, and in February.
@@ -29,6 +37,11 @@ DAYS = [1, 15, 28, 29, 30, 31]
 REASONS = [
     "Not yet", "Its grade", "No requirement", "Expired", "It carries",
     "The same", "An equivalent", "Not needed", "It would",
+]
+CATALOG_REASONS = ["Excluded from"] + [
+    f"{start} meet the minimum of .* for {purpose}"
+    for start in ["Its grade, .*, doesn't", "It has no grade to"]
+    for purpose in ["R", "transfer"]
 ]
 reasons_seen = Counter()
 
@@ -143,17 +156,29 @@ def run(case):
 
     with open("rules.txt", "w") as file:
         print(f"certificate: Test\nschool: Home\ntransfer cap: {case.cap}", file=file)
+        if case.transfer_grade:
+            print("transfer grade:", ", ".join(case.transfer_grade), file=file)
         for codes in case.links:
             print("equivalent:", ", ".join(codes), file=file)
         for requirement in case.requirements:
             print(f"requirement: {requirement.name}\ncredits: {requirement.credits}", file=file)
-            print("courses:", ", ".join(f"K{family} a" for family in requirement.families), file=file)
+            print("courses:", ", ".join(items(requirement.families, requirement.patterns)), file=file)
+            for item in items(requirement.excepted_families, requirement.excepted_patterns):
+                print("except:", item, file=file)
+            if requirement.minimum:
+                print("minimum grade:", ", ".join(requirement.minimum).lower(), file=file)
             if requirement.months is not None:
                 years, months = divmod(requirement.months, 12)
                 print("within:", f"{requirement.months} months" if months else f"{years} years", file=file)
 
     command = [os.environ["PROGRAM"], "courses.csv", "rules.txt", "--as-of", str(case.as_of)]
     return subprocess.run(command, check=True, stdout=subprocess.PIPE, text=True, timeout=60).stdout
+
+
+def items(families, patterns):
+    return [f"K{family} a" for family in families] + [
+        f"any {subject} {numbers[0]}-{numbers[-1]}" if numbers else f"any {subject}" for subject, numbers in patterns
+    ]
 
 
 def month_of(day):
@@ -172,9 +197,54 @@ def last_day(course, requirement):
     return day_in_month(month_of(course.completed) + requirement.months, course.completed.day)
 
 
+def fits(code, pattern):
+    subject, digits = re.match(r"(\D*)(\d*)", code.replace(" ", "").upper()).groups()
+    is_in_range = not pattern.numbers or (digits != "" and int(digits) in pattern.numbers)
+    return pattern.subject in ["course", subject.removesuffix("-")] and is_in_range
+
+
+def equivalent_codes(case, code):
+    codes = {code.replace(" ", "").lower()}
+    while more := {other for link in case.links if codes.intersection(link) for other in link} - codes:
+        codes |= more
+    return codes
+
+
+def covers(case, course, families, patterns):
+    return course.family in families or any(
+        fits(code, pattern) for pattern in patterns for code in equivalent_codes(case, course.code)
+    )
+
+
+def missed_minimum(course, minimum, purpose):
+    """The sentence for a course whose grade misses the minimum, or else None."""
+    if not minimum or course.grade in LETTERS[: LETTERS.index(minimum[0])] + minimum:
+        return None
+    start = f"Its grade, {course.grade}, doesn't" if course.grade else "It has no grade to"
+    return f"{start} meet the minimum of {minimum[0]} for {purpose}."
+
+
+def only_reason(case, course):
+    """The sentence for a course that can't count anywhere, whatever the requirements say, or else None."""
+    if course.completed > case.as_of:
+        return f"Not yet completed on {case.as_of}."
+    if course.grade not in PASSING:
+        return f"Its grade, {course.grade}, earns no credit."
+    return missed_minimum(course, case.transfer_grade, "transfer") if is_transfer(course) else None
+
+
+def objection(case, course, requirement):
+    """The sentence for a course that the requirement covers but turns down, or else None."""
+    if covers(case, course, requirement.excepted_families, requirement.excepted_patterns):
+        return f"Excluded from {requirement.name}."
+    if last_day(course, requirement) < case.as_of:
+        return f"Expired for {requirement.name} after {last_day(course, requirement)}."
+    return missed_minimum(course, requirement.minimum, requirement.name)
+
+
 def can_fill(case, course, requirement):
-    is_in_date = course.completed <= case.as_of <= last_day(course, requirement)
-    return is_in_date and course.grade in PASSING and course.family in requirement.families
+    is_covered = covers(case, course, requirement.families, requirement.patterns)
+    return is_covered and not only_reason(case, course) and not objection(case, course, requirement)
 
 
 def amount(credits):
@@ -196,34 +266,28 @@ def row(course):
 
 def reasons(case, course, used, lacking):
     """The sentences that an unused course should have, given what the report did with the rest."""
-    if course.completed > case.as_of:
-        return [f"Not yet completed on {case.as_of}."]
-    if course.grade in NO_CREDIT:
-        return [f"Its grade, {course.grade}, earns no credit."]
-    listing = [each for each in case.requirements if course.family in each.families]
+    if reason := only_reason(case, course):
+        return [reason]
+    listing = [each for each in case.requirements if covers(case, course, each.families, each.patterns)]
     if not listing:
         return ["No requirement accepts it."]
 
-    expired = [
-        f"Expired for {each.name} after {last_day(course, each)}."
-        for each in listing
-        if not can_fill(case, course, each)
-    ]
+    objections = [objection(case, course, each) for each in listing if not can_fill(case, course, each)]
     places = [each.name for each in listing if can_fill(case, course, each)]
     if not places:
-        return expired
+        return objections
     if course.credits == 0:
-        return expired + ["It carries no credits."]
+        return objections + ["It carries no credits."]
     for other in used:
         if other.family == course.family:
             relation = "The same course" if other.code == course.code else "An equivalent"
-            return expired + [f"{relation} counts instead: {other.code} of {other.completed}."]
+            return objections + [f"{relation} counts instead: {other.code} of {other.completed}."]
     if not any(lacking[name] for name in places):
-        return expired + [f"Not needed. Already met: {'; '.join(places)}."]
+        return objections + [f"Not needed. Already met: {'; '.join(places)}."]
 
     transferred = total(filter(is_transfer, used + [course]))
     assert transferred > case.cap, f"{course} could have helped"
-    return expired + [f"It would bring transfer credits to {amount(transferred)}, over the cap of {amount(case.cap)}."]
+    return objections + [f"It would bring transfer credits to {amount(transferred)}, over the cap of {amount(case.cap)}."]
 
 
 def audit(case):
@@ -266,7 +330,7 @@ def audit(case):
     expect(heading, "Unused courses:" if unused else "Unused courses: none")
     expected = [[row(course), *reasons(case, course, used, lacking)] for course in unused]
     expect(sorted(entry.split("\n    ") for entry in entries), sorted(expected))
-    reasons_seen.update(start for start in REASONS if f"\n    {start}" in unused_section)
+    reasons_seen.update(start for start in REASONS + CATALOG_REASONS if re.search(f"\n    {start}", unused_section))
     return remaining
 
 
@@ -275,13 +339,17 @@ def expect(found, expected):
 
 
 def fewest(case):
+    places = {
+        course: [at for at, requirement in enumerate(case.requirements) if can_fill(case, course, requirement)]
+        for course in case.courses
+    }
     outcomes = {(tuple(requirement.credits for requirement in case.requirements), 0)}
     for family in {course.family for course in case.courses}:
         for lacking, transferred in list(outcomes):
             for course in (course for course in case.courses if course.family == family):
                 spent = transferred + (course.credits if is_transfer(course) else 0)
-                for at, requirement in enumerate(case.requirements):
-                    if spent <= case.cap and can_fill(case, course, requirement):
+                for at in places[course]:
+                    if spent <= case.cap:
                         less = max(0, lacking[at] - course.credits)
                         outcomes.add((lacking[:at] + (less,) + lacking[at + 1 :], spent))
     return min(sum(lacking) for lacking, _ in outcomes)
