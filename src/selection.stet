@@ -1,5 +1,7 @@
 // The courses that a list of codes and patterns covers. Courses are known here by their keys.
-import ./equivalents { Equivalents, are_equivalent }
+part proofs/selection
+
+import ./equivalents { Equivalents, are_equivalent, on_some_line }
 import ./fields { Name }
 import ./patterns { Pattern }
 
@@ -30,22 +32,26 @@ pub spec fn Selection.agrees_with(self, equivalents: Equivalents) -> Bool {
 pub fn Selection.new(codes: [Name], patterns: [Pattern], equivalents: Equivalents) -> Selection {
   claim result.codes == codes, result.patterns == patterns, result.agrees_with(equivalents)
 
+  fitting = fitting_codes(patterns, equivalents.lines)
   var identities = Set.of(codes.map(code => equivalents.identity(code.key)))
-  if not patterns.is_empty() {
-    for line in equivalents.lines {
-      for code in line {
-        if fits_any(patterns, code) { identities.add(equivalents.identity(code)) }
-      }
-    }
-  }
-
-  Selection { codes: copy codes, patterns: copy patterns, identities }
+  identities.extend(fitting.map(code => equivalents.identity(code)))
+  selection = Selection { codes: copy codes, patterns: copy patterns, identities }
+  proof lookups_agree(selection, equivalents, fitting)
+  selection
 }
 
 pub fn Selection.has(self, equivalents: Equivalents, code: Text) -> Bool {
   claim if @agrees_with(equivalents) { result == @covers(equivalents.lines, code) }
 
   @identities.has(equivalents.identity(code)) or fits_any(@patterns, code)
+}
+
+fn fitting_codes(patterns: [Pattern], lines: [List<Text>]) -> List<Text> {
+  claim are_just_the_fitting(result, patterns, lines)
+
+  // Each `equivalent:` line is made into a selection too, and needn't go through all of the others.
+  if patterns.is_empty() { return [] }
+  lines.flat_map(line => line.filter(code => fits_any(patterns, code)))
 }
 
 fn fits_any(patterns: [Pattern], code: Text) -> Bool { patterns.any(pattern => pattern.fits(code)) }
