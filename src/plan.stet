@@ -19,7 +19,7 @@ pub data Plan {
 }
 
 // The certificate's rules, as the claims state them. The program doesn't run these, and they call
-// none of its functions.
+// none of its functions, except to ask whether a code fits a pattern.
 pub spec fn Case.is_lawful(self, allocation: [Int?]) -> Bool {
   allocation.size == @courses.size
     and every at, place in allocation {
@@ -118,6 +118,26 @@ pub fn best_plan(case: Case) -> Plan {
   // The student is never given credit for a course that she didn't pass.
   claim every at, course in case.courses {
     if earns_no_credit(course) { not is_used(result.allocation, at) }
+  }
+
+  // A course that the adviser excepted by its own code never counts there, whatever else covers it.
+  claim every at, course in case.courses {
+    every place, requirement in case.certificate.requirements {
+      if is_in(result.allocation, at, place) {
+        every code in requirement.exceptions.codes { code.key != course.code.key }
+      }
+    }
+  }
+
+  // A course with no grade never slips past a minimum.
+  claim every at, course in case.courses {
+    every place, requirement in case.certificate.requirements {
+      if is_in(result.allocation, at, place) and course.grade == :blank {
+        requirement.minimum_grade is none
+          and (case.certificate.transfer_grade is none
+            or course.school.key == case.certificate.school.key)
+      }
+    }
   }
 
   // However equivalence is defined, two courses with one code, or on one line, never both count.
