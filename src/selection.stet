@@ -1,7 +1,7 @@
 // The courses that a list of codes and patterns covers. Courses are known here by their keys.
 part proofs/selection
 
-import ./equivalents { Equivalents, are_equivalent, on_some_line }
+import ./equivalents { Equivalents, are_equivalent }
 import ./fields { Name }
 import ./patterns { Pattern }
 

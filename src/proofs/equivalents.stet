@@ -10,12 +10,6 @@ pub proof fn on_one_line(lines: [List<Text>], a: Text, b: Text) {
   prove if share_a_line(lines, a, b) { Chain { codes: [a, b] }.leads(lines, a, b) }
 }
 
-pub proof fn on_some_line(lines: [List<Text>], a: Text, b: Text) {
-  claim if are_equivalent(lines, a, b) {
-    a == b or any line in lines { line.has(a) }
-  }
-}
-
 proof fn symmetric(lines: [List<Text>], a: Text, b: Text) {
   require are_equivalent(lines, a, b)
   claim are_equivalent(lines, b, a)

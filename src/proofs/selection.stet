@@ -18,8 +18,6 @@ proof fn lookups_agree(selection: Selection, equivalents: Equivalents, fitting: 
         other == code or fitting.has(other)
       }
     }
-  } by {
-    on_some_line(equivalents.lines, other, code)
   }
 }
 
