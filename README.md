@@ -88,22 +88,64 @@ requirement: General studies
 | `certificate:` | The certificate's name. |
 | `school:` | Your school. A course from any other is a transfer. |
 | `transfer cap:` | The most credits that may transfer, over the whole certificate. It has to come before the first requirement. |
+| `transfer grade:` | A minimum grade for every transfer. It's optional, and also has to come before the first requirement. |
 | `equivalent:` | Courses that can stand in for each other, of which only one counts. There can be any number of these lines, and those that share a course are merged. |
-| `requirement:` | Begins a requirement, which the next three lines describe. |
+| `requirement:` | Begins a requirement, which the next five lines describe. |
 | `credits:` | The credits that it needs. |
-| `courses:` | The courses that can fill it. Repeat the line for a long list. |
+| `courses:` | The courses that can fill it, as codes or patterns. Repeat the line for a long list. |
+| `except:` | Codes or patterns that can't fill it, even though `courses:` covers them. It's optional, and may be repeated. |
+| `minimum grade:` | The grade that a course needs. Without it, any that passes will do. |
 | `within:` | How recent they must be, in years or months. Without it, they never expire. |
 
 Indents and blank lines don't matter, and a line that begins with `#` is a comment. In both files,
 codes and schools match whatever their case and spacing, and credits run from 0 to 100000 with up to
-two decimals.
+two decimals. `school:` and `equivalent:` apply to the whole certificate wherever they stand.
 
+### Patterns and exceptions
+"Any 200-level accounting course except ACCT 290, or BUS 120, with a C or better" is written:
+
+```
+  courses: any ACCT 200-299, BUS 120
+  except: ACCT 290
+  minimum grade: C
+```
+
+A pattern is `any course`, `any ACCT`, `any course 200-299` or `any ACCT 200-299`, in upper or lower
+case. Its subject is one word with no digit. A range includes both ends, and takes any style of dash.
+
+A code's subject is all that precedes its first digit, without spaces or a final dash, and its number
+is its first run of digits. So `POL SCI-090L` fits `any POLSCI 1-99`, and `ACCTG 250` doesn't fit
+`any ACCT`. A code without digits is all subject, and in no range.
+
+`courses:` and `except:` each cover a course if its code, or any equivalent code, is listed or fits a
+pattern. The exception always wins, for its own requirement alone. Fitting the same pattern doesn't
+make courses equivalent, and an `equivalent:` line can't have a pattern.
+
+**Patterns take other schools' subjects and numbers at face value.** Another school's ACCT 250 fits
+`any ACCT 200-299` even if it's a first course there, and its ACCT 2010 doesn't. So check each
+transfer, and use `except:` or `equivalent:` where a school numbers its courses differently.
+
+### Minimum grades
+`minimum grade:` and `transfer grade:` each give a letter grade from A+ to D-, which that grade or
+better meets. C- is below C. P, S, CR and TR meet it only if they're listed after the letter:
+
+```
+transfer grade: C, TR
+```
+
+A blank or missing grade never meets a minimum. Each row is judged by its own grade, and where both
+minimums apply, it has to meet both.
+
+### Slips in names
 A name that's misread would match nothing, so these are refused in the rules:
 
 - A comment after a value. A `#` is part of a name only as in `C# 101` or `Elective #2`.
 - A code or a school with `;`, `|` or `//` in it, or that begins with `"`.
 - A code with two numbers, as in `A 1 or A 2`, or with a word that begins with a mark, as in
   `A 2 (new)`. If that really is one code, write it without the spaces, and it will still match.
+- A code that ends in a space and a word like `200-299`, `2xx` or `200+`. Write a pattern, or if it
+  really is one code, again leave out the spaces.
+- An item whose first word is `any`, but that isn't a pattern, or whose range runs backward.
 
 Other stray text, as in `or BUS 120` or `Home (ours)`, can't be told from part of a name. So where
 a name in one file has all the words and numbers of a name in the other, and yet doesn't match it,
@@ -114,10 +156,10 @@ Check these names. They look alike, but were taken as different:
   'or BUS 120' in the rules, and 'BUS 120' in the courses
 ```
 
-It leaves out a pair that's in one file together, such as a course and its lab. It won't find a typo
-or an abbreviation, and there are no ranges or wildcards. If a report has "(transfer)" or
-"No requirement accepts it" where it shouldn't, check the names. On an `equivalent:` line, a typo can
-let both courses count.
+It leaves out a pair that's in one file together, such as a course and its lab. It checks excepted
+codes too, but never a pattern, and it won't find a typo or an abbreviation. If a report has
+"(transfer)" or "No requirement accepts it" where it shouldn't, check the names. On an `equivalent:`
+line, a typo can let both courses count, and on an `except:` line it can let the course count.
 
 A course counts whole, toward one requirement. A transfer that counts uses all of its credits from
 the cap, even if its requirement needs fewer. NOTES.md has the other choices that the spec left open.
@@ -142,21 +184,26 @@ such as 2.67, or hours of many different sizes, and requirements that could only
 
 ## What's proved, and what's tested
 The proofs start from the courses and the rules' lines once they've been read, and stop at the plan
-and its reasons, before those are written as text. For all courses, rules and dates:
+and its reasons, before those are written as text. Whether one code fits one pattern is taken as
+given. For all courses, rules and dates:
 
 - No allocation that follows the rules leaves fewer credits.
 - Two codes are treated as equivalent just when a chain of `equivalent:` lines links them.
 - No course counts twice, and of several repeated or equivalent courses, at most one counts.
-- A course only counts toward a requirement that lists it or an equivalent, and never if it has
-  expired for that requirement or is dated after the adviser's date.
+- A course only counts toward a requirement whose `courses:` covers it and whose `except:` doesn't,
+  by its own code or an equivalent one. It never counts there if it has expired for that requirement,
+  misses its minimum grade, or is dated after the adviser's date.
 - A course whose grade earns no credit never counts. That's the only reason given for it, unless it's
   dated after the adviser's date, which is then the only one.
+- A transfer that misses the transfer grade never counts. If it's completed and its grade earns
+  credit, that's the only reason given for it.
 - Transfer credit stays within the cap.
 - What each requirement lacks, and the transfer credits used, are just what the allocation comes to.
 - No requirement is given a course that it could spare.
 - Every unused course has a reason, each reason is true, and together they account for every
-  requirement that lists the course. The cap is only blamed for a course that would otherwise have
-  left less to study.
+  requirement whose `courses:` covers it. A requirement gives an exception ahead of expiry, and expiry
+  ahead of its minimum grade. The cap is only blamed for a course that would otherwise have left less
+  to study.
 - The final credits remaining lie within every range that the search gives on the way, ends included.
 - The search ends. That printing those ranges never holds it up is only tested.
 
@@ -168,12 +215,14 @@ are checked on every run, so a bug there would stop the program, and not give a 
 
 These are only tested:
 
-- Reading the two files. That includes refusing bad lines, which codes a line holds, which grade a
-  row has, and when two spellings are the same code or school, or look alike.
-- Writing the report, with its sums, such as each requirement's "needs" and "has", and the sentence
-  for each reason. test/audit.py runs the built program on random files and dates. It checks that
+- Reading the two files. That includes refusing bad lines, which codes, patterns or minimum a line
+  holds, which grade a row has, and when two spellings are the same code or school, or look alike.
+- Whether a code fits a pattern, by its subject and number.
+- Writing the report, with its sums, such as each requirement's "needs" and "has", and the reasons'
+  sentences and order. test/audit.py runs the built program on random files and dates. It checks that
   each allocation is lawful, works out every other line of the report for itself, and on small cases
-  compares the credits remaining with a slow model's.
+  compares the credits remaining with a slow model's. test/catalog.py does the same with patterns,
+  exceptions and minimum grades, and checks that listing each pattern's courses gives the same report.
 - The "still searching" lines: that they show the search's latest range, how narrow that is, when
   they come, and that the report is the same with or without them. test/progress.py tries those on
   the built program, and slow/long_search.py, which is run by hand, follows a long search to its end.
