@@ -1,12 +1,12 @@
 # Notes
 
 ## Open questions about the spec
-- **Which other words are "like `200-299`, `2xx` or `200+`"?** The program refuses just those three
-  shapes: two numbers with a dash between, a number and two or more x's, and a number and a plus. So
-  `ACCT 20x`, `ACCT XXX` and `ACCT 200-level` are still each taken as one course's code.
-- **Should a pattern that fits none of the student's courses be pointed out?** The program says no,
-  since "Check these names" never names a pattern. So a slip such as `any ACTC` or `any courses` is
-  taken as a subject, and fits nothing. On an `except:` line, that lets the courses count.
+- **Should one of ours replace a transfer if that leaves more to study?** The ticket says to count
+  ours instead, with no exception, but the spec asks for the fewest credits. The program keeps to the
+  spec, so a 3-credit transfer stays in a 3-credit requirement if all that's unused is 2 credits of ours.
+- **Should an unused transfer come in to help ours replace a larger one?** The program says no, since
+  the ticket only has ours coming in. So a 4-credit transfer may stay, though 2 credits of ours and a
+  2-credit transfer are unused.
 
 ## Rules that must always hold
 1. No allocation that all the rules allow leaves less to study than the one that's shown, just as if
@@ -22,6 +22,8 @@
 9. The search has no time limit, and the same files and date give the same report, however long it
    takes. The "still searching" lines never change it or the exit code, even if they can't be written.
 10. The final credits remaining lie within every range that was printed on the way, ends included.
+11. A requirement never counts a transfer that unused courses of ours could replace, without leaving
+    more to study or breaking a rule above.
 
 ## Other rules
 - A transfer counts whole against the cap, so a 4-credit course can't count with 3 of the cap left.
@@ -34,7 +36,11 @@
 - If a time limit ends in a month that's too short for the day, it ends on that month's last day.
 - A course that's too old for one requirement can still fill another.
 - Of several best allocations, the same files always give the same one, and no requirement in it has
-  a course that it could spare. There's no preference for home courses or recent ones.
+  a course that it could spare. There's no preference for recent courses or higher grades.
+- A transfer is replaced within its own requirement. So one of ours stays unused while its repeat or
+  equivalent counts toward another requirement, even if that one is a transfer.
+- To replace a transfer, one of ours may also take the place of its own smaller repeat or equivalent
+  in that requirement. One of ours that's then spare goes too, and may replace a transfer elsewhere.
 - An unused course is told only the first of these, if any applies: it's dated after the adviser's
   date, its grade earns no credit, or it's a transfer that misses the transfer grade.
 - For any other, each requirement whose `courses:` covers it gives, in the file's order, the first
