@@ -121,6 +121,10 @@ is its first run of digits. So `POL SCI-090L` fits `any POLSCI 1-99`, and `ACCTG
 pattern. The exception always wins, for its own requirement alone. Fitting the same pattern doesn't
 make courses equivalent, and an `equivalent:` line can't have a pattern.
 
+A pattern that fits nothing isn't pointed out, since a student often has no course in a subject. So a
+slip such as `any ACTC` or `any courses` goes unnoticed, and on an `except:` line it lets the courses
+count.
+
 **Patterns take other schools' subjects and numbers at face value.** Another school's ACCT 250 fits
 `any ACCT 200-299` even if it's a first course there, and its ACCT 2010 doesn't. So check each
 transfer, and use `except:` or `equivalent:` where a school numbers its courses differently.
@@ -144,7 +148,9 @@ A name that's misread would match nothing, so these are refused in the rules:
 - A code with two numbers, as in `A 1 or A 2`, or with a word that begins with a mark, as in
   `A 2 (new)`. If that really is one code, write it without the spaces, and it will still match.
 - A code that ends in a space and a word like `200-299`, `2xx` or `200+`. Write a pattern, or if it
-  really is one code, again leave out the spaces.
+  really is one code, again leave out the spaces. Only those three shapes are refused: two numbers
+  with a dash between, a number and two or more x's, and a number and a plus. So `ACCT 20x`,
+  `ACCT XXX` and `ACCT 200-level` are each taken as one course's code.
 - An item whose first word is `any`, but that isn't a pattern, or whose range runs backward.
 
 Other stray text, as in `or BUS 120` or `Home (ours)`, can't be told from part of a name. So where
