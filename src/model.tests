@@ -5,6 +5,14 @@ import ./allocation { Candidate }
 
 pub data Sample { courses: List<Candidate>, needs: List<Size>, cap: Size }
 
+pub fn home(group: Size, credits: Size, fits: [Bool]) -> Candidate {
+  Candidate { credits, is_transfer: false, group, fits: copy fits }
+}
+
+pub fn transfer(group: Size, credits: Size, fits: [Bool]) -> Candidate {
+  Candidate { ..home(group, credits, fits), is_transfer: true }
+}
+
 const credit_mixes: List<List<Size>> = [
   [300],
   [300, 400],

@@ -5,6 +5,7 @@ import time { Date }
 import ./allocation { Allocation, Candidate, Problem, assigned, is_in, is_used }
 import ./certificate { Certificate, Requirement }
 import ./equivalents { are_equivalent, on_one_line, share_a_line }
+import ./preference { prefer_home }
 import ./search { Progress }
 import ./transcript { Course }
 import ./grades { Grade }
@@ -179,7 +180,7 @@ pub fn best_plan(case: Case) -> Plan {
   needs = case.certificate.requirements.map(requirement => Size(requirement.credits.units))
   candidates = case.candidates()
   problem = Problem.new(candidates, needs, case.certificate.transfer_cap.units)
-  allocation = search.best_allocation(candidates, problem)
+  allocation = prefer_home(candidates, problem, search.best_allocation(candidates, problem))
   lacking =
     List<Size>.filled_by(needs.size, at => max(needs[at] - assigned(candidates, allocation, at), 0))
   proof same_rules(case, candidates, problem, allocation)

@@ -44,7 +44,11 @@ pub fn best_allocation(courses: [Candidate], problem: Problem) -> Allocation {
 }
 
 // Leaves out each course that makes no difference, so that it uses none of the cap.
-fn without_spares(courses: [Candidate], problem: Problem, allocation: Allocation) -> Allocation {
+pub fn without_spares(
+  courses: [Candidate],
+  problem: Problem,
+  allocation: Allocation,
+) -> Allocation {
   proved require problem.allows(courses, allocation)
   claim problem.allows(courses, result)
   claim problem.remaining(courses, result) == problem.remaining(courses, allocation)

@@ -1,16 +1,8 @@
 import random
-import ./model { Sample, random_sample }
+import ./model { Sample, home, random_sample, transfer }
 
 fn solve(courses: [Candidate], needs: [Size], cap: Size) -> Allocation {
   best_allocation(courses, Problem.new(courses, needs, cap))
-}
-
-fn home(group: Size, credits: Size, fits: [Bool]) -> Candidate {
-  Candidate { credits, is_transfer: false, group, fits: copy fits }
-}
-
-fn transfer(group: Size, credits: Size, fits: [Bool]) -> Candidate {
-  Candidate { ..home(group, credits, fits), is_transfer: true }
 }
 
 test "a course that fits twice goes where nothing else can" {
