@@ -85,3 +85,31 @@ pub fn Sample.fewest_by_outcomes(self) -> Int {
 
   outcomes.map(((lacking, _)) => lacking.sum()).min() else panic("placing nothing is an outcome")
 }
+
+// Whether some requirement could lose a transfer, gain only unused home courses, and leave no more
+// to study. Tries every way of doing that.
+pub fn Sample.has_replaceable_transfer(self, allocation: [Int?]) -> Bool {
+  remaining = @score(allocation) else panic("the allocation breaks a rule")
+  for requirement in 0..@needs.size {
+    var rivals: List<List<Int?>> = [copy allocation]
+    for at, course in @courses {
+      may_come_in = allocation[at] is none and not course.is_transfer and course.fits[requirement]
+      if allocation[at] != requirement and not may_come_in { continue }
+      var changed = copy rivals
+      for edit rival in changed {
+        rival[at] = if may_come_in { requirement } else { none }
+      }
+
+      rivals.append(changed)
+    }
+
+    for rival in rivals {
+      if not (@score(rival) is some(left) and left <= remaining) { continue }
+      for at, course in @courses {
+        if course.is_transfer and rival[at] != allocation[at] { return true }
+      }
+    }
+  }
+
+  false
+}

@@ -1,4 +1,5 @@
-import ./model { home, transfer }
+import ./model { home, random_sample, transfer }
+import ./search { best_allocation }
 
 // The cap has room for every transfer.
 fn prefer(courses: [Candidate], needs: [Size], best: Allocation) -> Allocation {
@@ -67,4 +68,24 @@ test "one of ours that's left spare replaces a transfer elsewhere" {
     home(3, 400, [false, true]),
   ]
   expect prefer(courses, [100, 400], [0, 1, 1, none]) == [none, none, 0, 1]
+}
+
+test "an allocation changes just if a transfer could be replaced, and then none can be" {
+  set_time_limit(120s)
+  var changed_count = 0
+  for seed in 0..1000 {
+    var sample = random_sample(u64(seed), 9, 1 + seed % 3)
+
+    // With less to fill, more courses are left unused.
+    for edit need in sample.needs { need /= 1 + seed % 2 }
+    problem = Problem.new(sample.courses, sample.needs, sample.cap)
+    best = best_allocation(sample.courses, problem)
+    preferred = prefer_home(sample.courses, problem, best)
+    expect sample.score(preferred) == sample.score(best)
+    expect not sample.has_replaceable_transfer(preferred)
+    expect (preferred != best) == sample.has_replaceable_transfer(best)
+    if preferred != best { changed_count += 1 }
+  }
+
+  expect changed_count >= 100
 }

@@ -290,9 +290,23 @@ def reasons(case, course, used, lacking):
     return objections + [f"It would bring transfer credits to {amount(transferred)}, over the cap of {amount(case.cap)}."]
 
 
+def check_transfers(case, requirement, placed, used, unused):
+    """Without any one of its transfers, the requirement has to lack more, whichever of ours come in."""
+    elsewhere = {course.family for course in used if course not in placed}
+    ours = [
+        course
+        for course in unused
+        if not is_transfer(course) and course.family not in elsewhere and can_fill(case, course, requirement)
+    ]
+    for transfer in filter(is_transfer, placed):
+        by_size = sorted(set(placed + ours) - {transfer}, key=lambda course: course.credits)
+        largest = {course.family: course for course in by_size}
+        assert total(largest.values()) < min(total(placed), requirement.credits), f"ours could replace {transfer}"
+
+
 def audit(case):
-    """Reads the allocation from the report, checks that it's lawful, and works out every other
-    line from it. Returns the credits that it leaves."""
+    """Reads the allocation from the report, checks that it's lawful and prefers our own courses, and
+    works out every other line from it. Returns the credits that it leaves."""
     # Columns are padded to line up, which doesn't matter here.
     report = re.sub(r"(?<=\S) +", " ", run(case))
     summary, *sections, unused_section = report.split("\n\n")
@@ -302,10 +316,10 @@ def audit(case):
     by_row = {f"  {row(course)}": course for course in passed_last}
 
     assert len(sections) == len(case.requirements)
-    used, lacking = [], {}
+    used, placed_in, lacking = [], {}, {}
     for requirement, section in zip(case.requirements, sections):
         heading, *rows = section.split("\n")
-        placed = [by_row[line] for line in rows]
+        placed = placed_in[requirement.name] = [by_row[line] for line in rows]
         has = total(placed)
         lacks = lacking[requirement.name] = max(0, requirement.credits - has)
         status = f"{amount(lacks)} remaining" if lacks else "met"
@@ -326,6 +340,9 @@ def audit(case):
     )
 
     unused = list((Counter(case.courses) - Counter(used)).elements())
+    for requirement in case.requirements:
+        check_transfers(case, requirement, placed_in[requirement.name], used, unused)
+
     heading, *entries = re.split(r"\n  (?=\S)", unused_section.removesuffix("\n"))
     expect(heading, "Unused courses:" if unused else "Unused courses: none")
     expected = [[row(course), *reasons(case, course, used, lacking)] for course in unused]

@@ -1,0 +1,43 @@
+#!/usr/bin/env python3
+"""Audits the built program's reports on random cases in which many transfers have to give way."""
+import random
+from datetime import timedelta
+from decimal import Decimal
+
+from audit import AS_OF, MIXES, Case, Course, Requirement, audit, fewest, total
+
+
+def surplus_case(seed, course_count, requirement_count):
+    """The student has more than she needs, and took many courses both here and elsewhere. The
+    transfers are listed first, which makes the search likely to pick them."""
+    rng = random.Random(seed)
+    mix = MIXES[seed % len(MIXES)].split()
+    families = range(course_count)
+    courses = []
+    for at, days in enumerate(rng.sample(range(3000), course_count)):
+        family = rng.choice(families)
+        school = "Away" if at < course_count / 2 else "Home"
+        courses.append(Course(f"K{family} a", family, AS_OF - timedelta(days), Decimal(rng.choice(mix)), school))
+
+    requirements = [
+        Requirement(
+            f"R{number}",
+            rng.randint(1, 2 * course_count // requirement_count),
+            set(rng.sample(families, 2 * course_count // 3)),
+            rng.choice([None, 60]),
+        )
+        for number in range(requirement_count)
+    ]
+    return Case(courses, requirements, [], total(requirements), AS_OF)
+
+
+if __name__ == "__main__":
+    for seed in range(300):
+        print("small case", seed)
+        case = surplus_case(seed, 12, 3)
+        assert audit(case) == fewest(case)
+
+    for course_count, requirement_count, runs in [(40, 6, 50), (500, 3, 1)]:
+        for seed in range(runs):
+            print(course_count, "courses, case", seed)
+            audit(surplus_case(seed, course_count, requirement_count))
