@@ -33,29 +33,33 @@ fn replaced(
   target = min(had, problem.needs[requirement])
   var after = copy before, has = had - courses[transfer].credits
   after[transfer] = none
+  var counted = counted_by_group(courses, after)
   for at, course in courses {
     if has >= target { return after }
     if course.is_transfer or before[at] is not none { continue }
     if not problem.can_place(courses, at, requirement) { continue }
 
     // Only one of a group can count, so a smaller one in this requirement has to make way.
-    if counted_in_group(courses, after, course.group) is some(other) {
+    if counted[course.group] is some(other) {
       if after[other] != requirement or courses[other].credits >= course.credits { continue }
       after[other] = none
       has -= courses[other].credits
     }
 
     after[at] = requirement
+    counted[course.group] = at
     has += course.credits
   }
 
   if has >= target { after } else { none }
 }
 
-fn counted_in_group(courses: [Candidate], allocation: [Int?], group: Size) -> Size? {
+// For each group, the course in it that counts, if any.
+fn counted_by_group(courses: [Candidate], allocation: [Int?]) -> List<Size?> {
+  var counted = List<Size?>.filled(courses.size, none)
   for at, course in courses {
-    if course.group == group and allocation[at] is not none { return at }
+    if allocation[at] is not none { counted[course.group] = at }
   }
 
-  none
+  counted
 }

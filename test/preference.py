@@ -4,7 +4,7 @@ import random
 from datetime import timedelta
 from decimal import Decimal
 
-from audit import AS_OF, MIXES, Case, Course, Requirement, audit, fewest, total
+from audit import AS_OF, MIXES, Case, Course, Requirement, audit, fewest, run, total
 
 
 def surplus_case(seed, course_count, requirement_count):
@@ -31,6 +31,16 @@ def surplus_case(seed, course_count, requirement_count):
     return Case(courses, requirements, [], total(requirements), AS_OF)
 
 
+def smaller_repeats_case(count):
+    """Each transfer has a smaller repeat of ours, so all of ours are tried for each, and none will do."""
+    courses = [
+        Course(f"K{family} a", family, AS_OF, credits, school)
+        for credits, school in [(3, "Away"), (2, "Home")]
+        for family in range(count)
+    ]
+    return Case(courses, [Requirement("R0", 3 * count, range(count), None)], [], 3 * count, AS_OF)
+
+
 if __name__ == "__main__":
     for seed in range(300):
         print("small case", seed)
@@ -41,3 +51,6 @@ if __name__ == "__main__":
         for seed in range(runs):
             print(course_count, "courses, case", seed)
             audit(surplus_case(seed, course_count, requirement_count))
+
+    # This takes seconds, but would run out of time if each try went through the whole transcript.
+    assert "Transfer credits used: 24000 of 24000\n" in run(smaller_repeats_case(8000))
