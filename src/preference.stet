@@ -1,14 +1,38 @@
 // Counts the college's own courses in place of transfers, wherever that leaves no more to study.
-import ./allocation { Allocation, Candidate, Problem, assigned }
+part proofs/preference
+
+import ./allocation {
+  Allocation, Candidate, Problem, assigned, credits_in, is_in, is_used, one_more,
+}
 import ./search { without_spares }
 
 // One replacement can make way for another, by freeing an equivalent or leaving a home course
 // spare. So this goes through the transfers until none of them gives way.
 pub fn prefer_home(courses: [Candidate], problem: Problem, best: Allocation) -> Allocation {
+  proved require problem.allows(courses, best)
+  proved require every at in 0..courses.size { not problem.can_spare(courses, best, at) }
+  claim problem.allows(courses, result)
+  claim problem.remaining(courses, result) <= problem.remaining(courses, best)
+  claim every at in 0..courses.size { not problem.can_spare(courses, result, at) }
+
   var current = copy best
   loop {
+    invariant problem.allows(courses, current)
+    invariant problem.remaining(courses, current) <= problem.remaining(courses, best)
+    invariant every at in 0..courses.size { not problem.can_spare(courses, current, at) }
+    decreases transfer_count(courses, current)
+
+    spec start = current
     var has_changed = false
     for at, course in courses {
+      invariant problem.allows(courses, current)
+      invariant problem.remaining(courses, current) <= problem.remaining(courses, best)
+      invariant if has_changed {
+        transfer_count(courses, current) < transfer_count(courses, start)
+      } else {
+        current == start
+      }
+
       if not course.is_transfer { continue }
       requirement = current[at] else continue
       current = replaced(courses, problem, current, at, requirement) else continue
@@ -16,7 +40,9 @@ pub fn prefer_home(courses: [Candidate], problem: Problem, best: Allocation) -> 
     }
 
     if not has_changed { return current }
+    spec fuller = current
     current = without_spares(courses, problem, current)
+    prove transfer_count(courses, current) <= transfer_count(courses, fuller)
   }
 }
 
@@ -29,33 +55,64 @@ fn replaced(
   transfer: Size,
   requirement: Size,
 ) -> Allocation? {
+  proved require problem.allows(courses, before)
+  proved require is_in(before, transfer, requirement), courses[transfer].is_transfer
+  claim if result is some(found) {
+    problem.allows(courses, found)
+      and problem.remaining(courses, found) <= problem.remaining(courses, before)
+      and transfer_count(courses, found) < transfer_count(courses, before)
+  }
+
   had = assigned(courses, before, requirement)
   target = min(had, problem.needs[requirement])
   var after = copy before, has = had - courses[transfer].credits
   after[transfer] = none
+  proof one_more(courses, after, before, transfer, requirement, problem.needs.size)
   var counted = counted_by_group(courses, after)
   for at, course in courses {
-    if has >= target { return after }
+    invariant problem.allows(courses, after), has == credits_in(courses, after, requirement)
+    invariant is_swap(courses, before, after, transfer), are_counted(courses, after, counted)
+
+    if has >= target { break }
     if course.is_transfer or before[at] is not none { continue }
     if not problem.can_place(courses, at, requirement) { continue }
 
     // Only one of a group can count, so a smaller one in this requirement has to make way.
     if counted[course.group] is some(other) {
       if after[other] != requirement or courses[other].credits >= course.credits { continue }
+      proof one_more(
+        courses,
+        after.with_item_at(other, none),
+        after,
+        other,
+        requirement,
+        problem.needs.size,
+      )
       after[other] = none
       has -= courses[other].credits
     }
 
+    proof one_more(
+      courses,
+      after,
+      after.with_item_at(at, requirement),
+      at,
+      requirement,
+      problem.needs.size,
+    )
     after[at] = requirement
     counted[course.group] = at
     has += course.credits
   }
 
+  proof swap_totals(courses, problem, before, after, transfer, requirement)
   if has >= target { after } else { none }
 }
 
 // For each group, the course in it that counts, if any.
 fn counted_by_group(courses: [Candidate], allocation: [Int?]) -> List<Size?> {
+  claim if has_one_per_group(courses, allocation) { are_counted(courses, allocation, result) }
+
   var counted = List<Size?>.filled(courses.size, none)
   for at, course in courses {
     if allocation[at] is not none { counted[course.group] = at }

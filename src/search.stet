@@ -53,6 +53,7 @@ pub fn without_spares(
   claim problem.allows(courses, result)
   claim problem.remaining(courses, result) == problem.remaining(courses, allocation)
   claim every at in 0..courses.size { not problem.can_spare(courses, result, at) }
+  claim every at, place in result { place is none or place == allocation[at] }
 
   var kept = copy allocation
   for course, place in allocation {

@@ -1,0 +1,79 @@
+part of preference
+
+// Whether `after` leaves out the transfer, and otherwise differs only in that the transfer's
+// requirement may lose courses, and gain unused home courses.
+spec fn is_swap(courses: [Candidate], before: [Int?], after: [Int?], transfer: Int) -> Bool {
+  before.size == courses.size
+    and after.size == courses.size
+    and is_used(before, transfer)
+    and not is_used(after, transfer)
+    and every at, course in courses {
+      after[at] == before[at]
+        or (before[at] == before[transfer] and after[at] is none)
+        or (before[at] is none and after[at] == before[transfer] and not course.is_transfer)
+    }
+}
+
+spec fn transfer_count(courses: [Candidate], allocation: [Int?]) -> Int {
+  range_list(0, courses.size)
+    .sum(at => if is_used(allocation, at) and courses[at].is_transfer { 1 } else { 0 })
+}
+
+spec fn has_one_per_group(courses: [Candidate], allocation: [Int?]) -> Bool {
+  every a in 0..courses.size {
+    every b in 0..courses.size {
+      if a != b and is_used(allocation, a) and is_used(allocation, b) {
+        courses[a].group != courses[b].group
+      }
+    }
+  }
+}
+
+// Whether `counted` gives each group's course that counts, and none for the other groups.
+spec fn are_counted(courses: [Candidate], allocation: [Int?], counted: [Size?]) -> Bool {
+  counted.size == courses.size
+    and (every group, entry in counted {
+      if entry is some(at) {
+        at < courses.size and is_used(allocation, at) and courses[at].group == group
+      }
+    })
+    and every at, course in courses {
+      if is_used(allocation, at) { course.group < counted.size and counted[course.group] == at }
+    }
+}
+
+// A swap counts fewer transfers, and what it leaves to study depends on its one requirement.
+proof fn swap_totals(
+  courses: [Candidate],
+  problem: Problem,
+  before: [Int?],
+  after: [Int?],
+  transfer: Size,
+  requirement: Size,
+) {
+  require is_swap(courses, before, after, transfer), courses[transfer].is_transfer
+  require is_in(before, transfer, requirement), requirement < problem.needs.size
+  claim transfer_count(courses, after) < transfer_count(courses, before)
+  claim (problem.remaining(courses, after) <= problem.remaining(courses, before))
+    == (credits_in(courses, after, requirement)
+      >= min(credits_in(courses, before, requirement), problem.needs[requirement]))
+
+  spec without = before.with_item_at(transfer, none)
+  prove transfer_count(courses, after) <= transfer_count(courses, without)
+  sum_differs_at(
+    range_list(0, courses.size),
+    transfer,
+    at => if is_used(before, at) and courses[at].is_transfer { 1 } else { 0 },
+    at => if is_used(without, at) and courses[at].is_transfer { 1 } else { 0 },
+  )
+  prove every other in 0..problem.needs.size {
+    other == requirement or credits_in(courses, after, other) == credits_in(courses, before, other)
+  }
+
+  sum_differs_at(
+    range_list(0, problem.needs.size),
+    requirement,
+    at => max(problem.needs[at] - credits_in(courses, after, at), 0),
+    at => max(problem.needs[at] - credits_in(courses, before, at), 0),
+  )
+}
