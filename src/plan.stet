@@ -102,6 +102,23 @@ pub spec fn Case.remaining(self, allocation: [Int?]) -> Int {
   range_list(0, @certificate.requirements.size).sum(at => @unmet(allocation, at))
 }
 
+// Whether the rival leaves out a transfer that the allocation counts, and otherwise differs only in
+// that transfer's requirement, which may lose other courses too, and gain unused ones of ours.
+pub spec fn Case.replaces(self, allocation: [Int?], rival: [Int?], transfer: Int) -> Bool {
+  allocation.size == @courses.size
+    and rival.size == @courses.size
+    and is_used(allocation, transfer)
+    and not is_used(rival, transfer)
+    and @courses[transfer].school.key != @certificate.school.key
+    and every at, course in @courses {
+      rival[at] == allocation[at]
+        or (allocation[at] == allocation[transfer] and rival[at] is none)
+        or (allocation[at] is none
+          and rival[at] == allocation[transfer]
+          and course.school.key == @certificate.school.key)
+    }
+}
+
 // What `best_plan` claims of its result, for the code that relies on it.
 pub spec fn Case.is_best(self, plan: Plan) -> Bool {
   @is_lawful(plan.allocation)
@@ -177,6 +194,15 @@ pub fn best_plan(case: Case) -> Plan {
     }
   }
 
+  // A transfer only counts if every lawful way to replace it with ours would leave more to study.
+  claim every at in 0..case.courses.size {
+    every rival: Allocation {
+      if case.replaces(result.allocation, rival, at) and case.is_lawful(rival) {
+        case.remaining(rival) > case.remaining(result.allocation)
+      }
+    }
+  }
+
   needs = case.certificate.requirements.map(requirement => Size(requirement.credits.units))
   candidates = case.candidates()
   problem = Problem.new(candidates, needs, case.certificate.transfer_cap.units)
@@ -189,6 +215,17 @@ pub fn best_plan(case: Case) -> Plan {
     if case.is_lawful(rival) { lacking.sum() <= case.remaining(rival) }
   } by {
     same_rules(case, candidates, problem, rival)
+  }
+
+  prove every at in 0..case.courses.size {
+    every rival: Allocation {
+      if case.replaces(allocation, rival, at) and case.is_lawful(rival) {
+        case.remaining(rival) > case.remaining(allocation)
+      }
+    }
+  } by {
+    same_rules(case, candidates, problem, rival)
+    prove preference.is_swap(candidates, allocation, rival, at)
   }
 
   Plan { allocation, lacking, transferred: case.transferred(allocation) }

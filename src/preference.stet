@@ -14,6 +14,7 @@ pub fn prefer_home(courses: [Candidate], problem: Problem, best: Allocation) -> 
   claim problem.allows(courses, result)
   claim problem.remaining(courses, result) <= problem.remaining(courses, best)
   claim every at in 0..courses.size { not problem.can_spare(courses, result, at) }
+  claim every at in 0..courses.size { has_no_replacement(courses, problem, result, at) }
 
   var current = copy best
   loop {
@@ -32,6 +33,9 @@ pub fn prefer_home(courses: [Candidate], problem: Problem, best: Allocation) -> 
       } else {
         current == start
       }
+
+      invariant has_changed
+        or every done in 0..at { has_no_replacement(courses, problem, start, done) }
 
       if not course.is_transfer { continue }
       requirement = current[at] else continue
@@ -63,6 +67,8 @@ fn replaced(
       and transfer_count(courses, found) < transfer_count(courses, before)
   }
 
+  claim if result is none { has_no_replacement(courses, problem, before, transfer) }
+
   had = assigned(courses, before, requirement)
   target = min(had, problem.needs[requirement])
   var after = copy before, has = had - courses[transfer].credits
@@ -72,6 +78,18 @@ fn replaced(
   for at, course in courses {
     invariant problem.allows(courses, after), has == credits_in(courses, after, requirement)
     invariant is_swap(courses, before, after, transfer), are_counted(courses, after, counted)
+    invariant every seen in 0..courses.size {
+      if seen != transfer
+          and (is_in(before, seen, requirement)
+            or (seen < at
+              and before[seen] is none
+              and not courses[seen].is_transfer
+              and problem.has_place(courses, seen, requirement))) {
+        counted[courses[seen].group] is some(kept)
+          and (not is_in(after, kept, requirement)
+            or courses[kept].credits >= courses[seen].credits)
+      }
+    }
 
     if has >= target { break }
     if course.is_transfer or before[at] is not none { continue }
@@ -106,7 +124,17 @@ fn replaced(
   }
 
   proof swap_totals(courses, problem, before, after, transfer, requirement)
-  if has >= target { after } else { none }
+  if has >= target { return after }
+  prove every rival: Allocation {
+    if problem.allows(courses, rival) and is_swap(courses, before, rival, transfer) {
+      problem.remaining(courses, rival) > problem.remaining(courses, before)
+    }
+  } by {
+    outweighs(courses, rival, after, requirement, counted, courses.size)
+    swap_totals(courses, problem, before, rival, transfer, requirement)
+  }
+
+  none
 }
 
 // For each group, the course in it that counts, if any.

@@ -2,7 +2,7 @@ part of preference
 
 // Whether `after` leaves out the transfer, and otherwise differs only in that the transfer's
 // requirement may lose courses, and gain unused home courses.
-spec fn is_swap(courses: [Candidate], before: [Int?], after: [Int?], transfer: Int) -> Bool {
+pub spec fn is_swap(courses: [Candidate], before: [Int?], after: [Int?], transfer: Int) -> Bool {
   before.size == courses.size
     and after.size == courses.size
     and is_used(before, transfer)
@@ -12,6 +12,23 @@ spec fn is_swap(courses: [Candidate], before: [Int?], after: [Int?], transfer: I
         or (before[at] == before[transfer] and after[at] is none)
         or (before[at] is none and after[at] == before[transfer] and not course.is_transfer)
     }
+}
+
+// Whether every swap for the course would leave more to study, if it's a transfer that counts.
+pub spec fn has_no_replacement(
+  courses: [Candidate],
+  problem: Problem,
+  allocation: [Int?],
+  at: Int,
+) -> Bool {
+  course = courses.get(at) else return true
+  every rival: Allocation {
+    if course.is_transfer
+        and problem.allows(courses, rival)
+        and is_swap(courses, allocation, rival, at) {
+      problem.remaining(courses, rival) > problem.remaining(courses, allocation)
+    }
+  }
 }
 
 spec fn transfer_count(courses: [Candidate], allocation: [Int?]) -> Int {
@@ -76,4 +93,46 @@ proof fn swap_totals(
     at => max(problem.needs[at] - credits_in(courses, after, at), 0),
     at => max(problem.needs[at] - credits_in(courses, before, at), 0),
   )
+}
+
+// If each course that `less` puts in the requirement is matched there by one of its group in `more`
+// that's as large, then `more` has as many credits there. This takes away one such pair at a time.
+proof fn outweighs(
+  courses: [Candidate],
+  less: [Int?],
+  more: [Int?],
+  requirement: Size,
+  counted: [Size?],
+  end: Int,
+) {
+  require less.size == courses.size, more.size == courses.size, 0 <= end <= courses.size
+  require has_one_per_group(courses, less)
+  require every at, course in courses {
+    if is_in(less, at, requirement) and course.credits > 0 {
+      at < end
+        and course.group < counted.size
+        and counted[course.group] is some(kept)
+        and is_in(more, kept, requirement)
+        and courses[kept].group == course.group
+        and courses[kept].credits >= course.credits
+    }
+  }
+
+  claim credits_in(courses, less, requirement) <= credits_in(courses, more, requirement)
+  decreases end
+
+  if end > 0 {
+    spec last = end - 1
+    if is_in(less, last, requirement)
+        and courses[last].credits > 0
+        and counted[courses[last].group] is some(kept) {
+      spec less_rest = less.with_item_at(last, none)
+      spec more_rest = more.with_item_at(kept, none)
+      one_more(courses, less_rest, less, last, requirement, requirement + 1)
+      one_more(courses, more_rest, more, kept, requirement, requirement + 1)
+      outweighs(courses, less_rest, more_rest, requirement, counted, last)
+    } else {
+      outweighs(courses, less, more, requirement, counted, last)
+    }
+  }
 }
