@@ -203,6 +203,25 @@ pub fn best_plan(case: Case) -> Plan {
     }
   }
 
+  // The adviser never has to swap a transfer by hand for an unused course of ours that's as large.
+  // If its requirement accepts such a course, some third course counts in that one's place.
+  claim every theirs, transfer in case.courses {
+    every ours, course in case.courses {
+      every place, requirement in case.certificate.requirements {
+        if is_in(result.allocation, theirs, place)
+            and transfer.school.key != case.certificate.school.key
+            and not is_used(result.allocation, ours)
+            and course.school.key == case.certificate.school.key
+            and case.may_count(requirement, course)
+            and course.credits >= transfer.credits {
+          any at, other in case.courses {
+            at != theirs and is_used(result.allocation, at) and case.are_alike(other, course)
+          }
+        }
+      }
+    }
+  }
+
   needs = case.certificate.requirements.map(requirement => Size(requirement.credits.units))
   candidates = case.candidates()
   problem = Problem.new(candidates, needs, case.certificate.transfer_cap.units)
@@ -228,6 +247,7 @@ pub fn best_plan(case: Case) -> Plan {
     prove preference.is_swap(candidates, allocation, rival, at)
   }
 
+  proof preference.no_even_swap(candidates, problem, allocation)
   Plan { allocation, lacking, transferred: case.transferred(allocation) }
 }
 

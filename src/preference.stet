@@ -16,6 +16,11 @@ pub fn prefer_home(courses: [Candidate], problem: Problem, best: Allocation) -> 
   claim every at in 0..courses.size { not problem.can_spare(courses, result, at) }
   claim every at in 0..courses.size { has_no_replacement(courses, problem, result, at) }
 
+  // No transfer has to be sent for that didn't have to be before.
+  claim every at, course in courses {
+    if course.is_transfer and is_used(result, at) { is_used(best, at) }
+  }
+
   var current = copy best
   loop {
     invariant problem.allows(courses, current)
@@ -63,6 +68,7 @@ fn replaced(
   proved require is_in(before, transfer, requirement), courses[transfer].is_transfer
   claim if result is some(found) {
     problem.allows(courses, found)
+      and is_swap(courses, before, found, transfer)
       and problem.remaining(courses, found) <= problem.remaining(courses, before)
       and transfer_count(courses, found) < transfer_count(courses, before)
   }

@@ -136,3 +136,32 @@ proof fn outweighs(
     }
   }
 }
+
+// An unused home course that's as large as a transfer would replace it, unless its group is taken.
+pub proof fn no_even_swap(courses: [Candidate], problem: Problem, allocation: Allocation) {
+  require problem.allows(courses, allocation), every is_open in problem.is_open { is_open }
+  require every at in 0..courses.size { has_no_replacement(courses, problem, allocation, at) }
+  claim every theirs, transfer in courses {
+    every ours, course in courses {
+      every place, fits in course.fits {
+        if is_in(allocation, theirs, place)
+            and transfer.is_transfer
+            and not is_used(allocation, ours)
+            and not course.is_transfer
+            and fits
+            and course.credits >= transfer.credits {
+          any at, other in courses {
+            at != theirs and is_used(allocation, at) and other.group == course.group
+          }
+        }
+      }
+    }
+  } by {
+    spec without = allocation.with_item_at(theirs, none)
+    spec swapped = without.with_item_at(ours, place)
+    one_more(courses, without, allocation, theirs, place, problem.needs.size)
+    one_more(courses, without, swapped, ours, place, problem.needs.size)
+    swap_totals(courses, problem, allocation, swapped, theirs, place)
+    prove not problem.allows(courses, swapped)
+  }
+}
