@@ -7,6 +7,9 @@
 - **Should an unused transfer come in to help ours replace a larger one?** The program says no, since
   the ticket only has ours coming in. So a 4-credit transfer may stay, though 2 credits of ours and a
   2-credit transfer are unused.
+- **Should two requirements trade courses so that both count ours?** Say that transfers X and Y fill
+  one each, and our X and Y are each accepted only by the other. The program keeps the transfers,
+  since the ticket says that courses needn't be moved from one requirement to another.
 
 ## Rules that must always hold
 1. No allocation that all the rules allow leaves less to study than the one that's shown, just as if

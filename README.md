@@ -170,6 +170,20 @@ line, a typo can let both courses count, and on an `except:` line it can let the
 A course counts whole, toward one requirement. A transfer that counts uses all of its credits from
 the cap, even if its requirement needs fewer. NOTES.md has the other choices that the spec left open.
 
+## Your own courses come before transfers
+A transfer has to be sent for and evaluated, and uses up cap. So a requirement never counts one if
+unused courses from your school could replace it, and leave no more to study.
+
+- Several of yours may replace one transfer, and one of yours may replace several.
+- If the student took a course or its equivalent both with you and elsewhere, yours replaces the
+  transfer in the same way, even if it's older or has a lower grade.
+- The requirement still has to accept your course, and transfers still fill what yours don't.
+- A transfer that gives way is listed under "Unused courses", and uses none of the cap.
+
+Each requirement is taken by itself, and courses aren't moved between them to make room. So one of
+yours stays unused while its equivalent counts toward another requirement, and some other allocation
+may leave as little to study with fewer transfer credits.
+
 ## How long it takes
 The search is exact, and always runs until it has the best allocation. Once it has run for 5
 seconds, and every 30 seconds after that, it writes a line like this to standard error:
@@ -206,6 +220,9 @@ given. For all courses, rules and dates:
 - Transfer credit stays within the cap.
 - What each requirement lacks, and the transfer credits used, are just what the allocation comes to.
 - No requirement is given a course that it could spare.
+- No requirement counts a transfer that unused courses from your school could replace. That is, with
+  the other requirements left as they are, every way to take the transfer out, alone or with other
+  courses, and to put unused ones of yours in, breaks a rule or leaves more to study.
 - Every unused course has a reason, each reason is true, and together they account for every
   requirement whose `courses:` covers it. A requirement gives an exception ahead of expiry, and expiry
   ahead of its minimum grade. The cap is only blamed for a course that would otherwise have left less
@@ -240,6 +257,9 @@ solves a linear program to suggest an allocation, and prices for the courses. Fr
 src/bound.stet works out in whole numbers a floor that no allocation can get below, which cuts off
 nearly every branch. The floor is proved for any prices, so the floating-point part only affects
 the speed, and which of several best allocations is found.
+
+src/preference.stet then goes through that allocation's transfers, and replaces each that it can with
+your own courses, until none gives way.
 
 The search never reads the clock. It hands each new range to src/progress.stet, which keeps time and
 prints on a second thread.
