@@ -37,6 +37,7 @@ pub fn best_plan_with_progress(case: Case) -> Plan {
         ended = Notify.new()
         _ = Announcer.start(ended)  // If there's no thread to be had, only the lines are lost.
         found = with Progress = ToStatus {} { best_plan(case) }
+        prove case.is_best(found)
         finish(ended)
         found
       },
