@@ -24,15 +24,11 @@ pub fn prefer_home(courses: [Candidate], problem: Problem, best: Allocation) -> 
   var current = copy best
   loop {
     invariant problem.allows(courses, current)
-    invariant problem.remaining(courses, current) <= problem.remaining(courses, best)
-    invariant every at in 0..courses.size { not problem.can_spare(courses, current, at) }
     decreases transfer_count(courses, current)
 
     spec start = current
     var has_changed = false
     for at, course in courses {
-      invariant problem.allows(courses, current)
-      invariant problem.remaining(courses, current) <= problem.remaining(courses, best)
       invariant if has_changed {
         transfer_count(courses, current) < transfer_count(courses, start)
       } else {
@@ -84,6 +80,8 @@ fn replaced(
   for at, course in courses {
     invariant problem.allows(courses, after), has == credits_in(courses, after, requirement)
     invariant is_swap(courses, before, after, transfer), are_counted(courses, after, counted)
+
+    // Each group that's been tried has its largest course here, unless it counts somewhere else.
     invariant every seen in 0..courses.size {
       if seen != transfer
           and (is_in(before, seen, requirement)

@@ -76,13 +76,14 @@ proof fn swap_totals(
       >= min(credits_in(courses, before, requirement), problem.needs[requirement]))
 
   spec without = before.with_item_at(transfer, none)
-  prove transfer_count(courses, after) <= transfer_count(courses, without)
   sum_differs_at(
     range_list(0, courses.size),
     transfer,
     at => if is_used(before, at) and courses[at].is_transfer { 1 } else { 0 },
     at => if is_used(without, at) and courses[at].is_transfer { 1 } else { 0 },
   )
+
+  // The other requirements keep their credits.
   prove every other in 0..problem.needs.size {
     other == requirement or credits_in(courses, after, other) == credits_in(courses, before, other)
   }
@@ -162,6 +163,8 @@ pub proof fn no_even_swap(courses: [Candidate], problem: Problem, allocation: Al
     one_more(courses, without, allocation, theirs, place, problem.needs.size)
     one_more(courses, without, swapped, ours, place, problem.needs.size)
     swap_totals(courses, problem, allocation, swapped, theirs, place)
+
+    // The swap would leave no more to study, so it must break a rule.
     prove not problem.allows(courses, swapped)
   }
 }
