@@ -203,30 +203,33 @@ with 40 courses took six minutes, and one with 30 was stopped after ten. The slo
 such as 2.67, or hours of many different sizes, and requirements that could only just be filled.
 
 ## What's proved, and what's tested
-The proofs start from the courses and the rules' lines once they've been read, and stop at the plan
-and its reasons, before those are written as text. Whether one code fits one pattern is taken as
-given. For all courses, rules and dates:
+The proofs cover choosing the allocation and finding the reasons. Reading the files, matching a code
+to a pattern, and writing the report are only tested. So the rules below hold for the codes, schools
+and grades as they were read. For example, `ACCT 201` and `ACCT-201` are read as different courses,
+and both can count. And if the grades' heading isn't recognized, an F can count.
 
-- No allocation that follows the rules leaves fewer credits.
+These are proved, for all courses, rules and dates:
+
+- No allocation of whole courses that follows the rules leaves fewer credits.
 - Two codes are treated as equivalent just when a chain of `equivalent:` lines links them.
-- No course counts twice, and of several repeated or equivalent courses, at most one counts.
+- No course counts twice. Of several rows with the same code or equivalent codes, at most one counts.
 - A course only counts toward a requirement whose `courses:` covers it and whose `except:` doesn't,
   by its own code or an equivalent one. It never counts there if it has expired for that requirement,
   misses its minimum grade, or is dated after the adviser's date.
-- A course whose grade earns no credit never counts. That's the only reason given for it, unless it's
-  dated after the adviser's date, which is then the only one.
-- A transfer that misses the transfer grade never counts. If it's completed and its grade earns
-  credit, that's the only reason given for it.
+- A course whose grade earns no credit never counts. It's given just one reason: its date, if that's
+  after the adviser's, and otherwise its grade.
+- A transfer that misses the transfer grade never counts. If it's completed and passed, missing that
+  grade is the only reason given for it.
 - Transfer credit stays within the cap.
 - What each requirement lacks, and the transfer credits used, are just what the allocation comes to.
 - No requirement is given a course that it could spare.
-- No requirement counts a transfer that unused courses from your school could replace. That is, with
-  the other requirements left as they are, every way to take the transfer out, alone or with other
-  courses, and to put unused ones of yours in, breaks a rule or leaves more to study.
+- No requirement counts a transfer that unused courses from your school could replace without
+  breaking a rule, leaving more to study, or changing what another requirement counts.
 - Every unused course has a reason, each reason is true, and together they account for every
-  requirement whose `courses:` covers it. A requirement gives an exception ahead of expiry, and expiry
-  ahead of its minimum grade. The cap is only blamed for a course that would otherwise have left less
-  to study.
+  requirement whose `courses:` covers it.
+- A requirement that turns a course down gives the first of these that applies: it's excluded, it has
+  expired, or it's below the minimum grade.
+- The cap is only given as the reason if counting the course would have left less to study.
 - The final credits remaining lie within every range that the search gives on the way, ends included.
 - The search ends. That printing those ranges never holds it up is only tested.
 
