@@ -815,3 +815,33 @@ test "the cap is judged by the transfers that are left" with scenarios {
     """
   check_run(courses, rules, CommandResult { stdout })
 }
+
+test "a condition after a comma is refused by its line" with scenarios {
+  courses = """
+    course,completed,credits,school,grade
+    ACCT 290,2024-05-10,3,Home College,D
+    """
+  top = """
+    certificate: Test
+    school: Home College
+    transfer cap: 6
+    requirement: Accounting
+    credits: 6
+    """
+  advice = "put a condition on its own 'except:', 'minimum grade:' or 'within:' line, "
+    + "write a whole subject like 'any ACCT', and put only commas between courses; "
+    + "if that really is one code, write it without spaces"
+  check_run(
+    courses,
+    "{top}\ncourses: any ACCT 200-299, except ACCT 290",
+    refusal(1, "rules:6: 'except ACCT 290' has the word 'except', so it isn't a course; {advice}"),
+  )
+  check_run(
+    courses,
+    "{top}\ncourses: any ACCT\ncourses: any BUS, Minimum Grade: C",
+    refusal(
+      1,
+      "rules:7: 'Minimum Grade: C' has the word 'minimum', so it isn't a course; {advice}",
+    ),
+  )
+}
