@@ -1,3 +1,5 @@
+import random
+
 const top = "certificate: Books\nschool: Home\ntransfer cap: 6\n"
 const core = "requirement: Core\ncredits: 3\ncourses: A\n"
 const advice = "; if that really is one code, write it without spaces"
@@ -222,4 +224,44 @@ test "a misplaced, malformed or repeated transfer grade is refused" {
     .starts_with("4: expected a letter grade")
   expect mistake_in("{top}transfer grade: C\ntransfer grade: C\n{core}")
     == "5: the certificate already has a 'transfer grade:' line"
+}
+
+const catalog_words = "all and any but except excluding grade minimum not or than with within years"
+const code_words = "ACCT a C better of year grades ORG android cannot Botany OR-NOT"
+
+// Spells a word in either case, and now and then with a character that can't be seen.
+fn as_typed(edit rng: random.Rng, word: Str) -> Text {
+  word.char_list()
+    .map(char => ["{char}", unicode.upper("{char}"), "{char}\u{ad}"][rng.below(3)])
+    .join("")
+}
+
+test "an item is taken as a code just when it has none of a catalog's words" (seed: u64) {
+  var rng = random.new(seed), item = ""
+  others = code_words.words().list()
+  var words = List.filled_by(1 + rng.below(3), _ => others[rng.below(others.size)])
+  is_condition = each(false, true)
+  if is_condition {
+    word = catalog_words.words().list()[each(0..14)]
+
+    // At the start, "any" would begin a pattern.
+    words.insert(if word == "any" { 1 } else { rng.below(words.size + 1) }, word)
+  }
+
+  gaps = [" ", "\t", "\u{a0}", ":", ": "]
+  for word in words {
+    item.add("{as_typed(edit rng, word)}{gaps[rng.below(gaps.size)]}")
+  }
+
+  if rng.below(2) == 0 { item.add("290") }
+
+  list = if rng.below(2) == 0 { "B 1, {item}" } else { "{item}, B 1" }
+  mistake = mistake_in("{top}{core}{each("courses", "except", "equivalent")}: {list}\n")
+  expect if is_condition { mistake.starts_with("7: ") } else { mistake == "no mistake" }
+}
+
+test "a subject that's one of a catalog's words can still be listed" {
+  subject = unicode.upper(catalog_words.words().list()[each(0..14)])
+  rules = parse("{top}{core}courses: {each("{subject}301", "any {subject}")}")
+  expect rules.lists(0, "{subject} 301")
 }
