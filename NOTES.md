@@ -53,6 +53,8 @@
   may be of any length, and in any script's digits.
 - A pattern's subject loses a final dash, as a code's does, and is refused for the same stray marks.
 - A minimum may list P, S, CR or TR twice, but can't have a second letter grade.
+- An item with one of a catalog's words, such as `except`, is refused for the first of them, whatever
+  else is wrong with it. A code that's just such a word, like `ALL`, can only be covered by a pattern.
 - Two requirements can't have the same name.
 - Characters that can't be seen, such as a zero-width space, are ignored when names are compared.
   Curly quotes match straight ones, and a dash or a minus sign matches a hyphen.

@@ -145,7 +145,12 @@ A name that's misread would match nothing, so these are refused in the rules:
 
 - A comment after a value. A `#` is part of a name only as in `C# 101` or `Elective #2`.
 - A code or a school with `;`, `|` or `//` in it, or that begins with `"`.
-- A code with two numbers, as in `A 1 or A 2`, or with a word that begins with a mark, as in
+- An item that isn't a pattern and has one of these words, in upper or lower case: all, and, any, but,
+  except, excluding, grade, minimum, not, or, than, with, within, years. A word ends at a space or a
+  colon. So `any ACCT, except ACCT 290` is refused, and the condition goes on a line of its own. List a
+  real code such as OR 301 without its spaces, and it will still match. **Other wordings of a condition
+  pass as codes, and do nothing,** as in `any ACCT, unless repeated` or `any ACCT, at least a C`.
+- A code with two numbers, as in `A 1 A 2`, or with a word that begins with a mark, as in
   `A 2 (new)`. If that really is one code, write it without the spaces, and it will still match.
 - A code that ends in a space and a word like `200-299`, `2xx` or `200+`. Write a pattern, or if it
   really is one code, again leave out the spaces. Only those three shapes are refused: two numbers
@@ -153,13 +158,13 @@ A name that's misread would match nothing, so these are refused in the rules:
   `ACCT XXX` and `ACCT 200-level` are each taken as one course's code.
 - An item whose first word is `any`, but that isn't a pattern, or whose range runs backward.
 
-Other stray text, as in `or BUS 120` or `Home (ours)`, can't be told from part of a name. So where
+Other stray text, as in `also BUS 120` or `Home (ours)`, can't be told from part of a name. So where
 a name in one file has all the words and numbers of a name in the other, and yet doesn't match it,
 the report says so under its totals. If they're meant to be the same, mend the file and run it again.
 
 ```
 Check these names. They look alike, but were taken as different:
-  'or BUS 120' in the rules, and 'BUS 120' in the courses
+  'also BUS 120' in the rules, and 'BUS 120' in the courses
 ```
 
 It leaves out a pair that's in one file together, such as a course and its lab. It checks excepted

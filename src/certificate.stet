@@ -1,7 +1,9 @@
 // A certificate's rules, and the reader for their file of `label: value` lines.
 import unicode
 import ./equivalents { Equivalents }
-import ./fields { Credits, Mistake, Name, has_line_break, has_stray_mark, read_credits, read_name }
+import ./fields {
+  Credits, Mistake, Name, has_line_break, has_stray_mark, read_credits, read_name, word_keys,
+}
 import ./grades { Minimum, parse_minimum }
 import ./patterns { Pattern, is_pattern, looks_like_range, read_pattern }
 import ./selection { Selection }
@@ -237,6 +239,13 @@ fn Entry.equivalent_codes(self) -> List<Name> {
 fn Entry.code(self, text: Str) -> Name {
   code = read_name(text, "a course in this list", @line)
   advice = "; if that really is one code, write it without spaces"
+  if condition_word(code.text) is some(word) {
+    message = "'{code.text}' has the word '{word}', so it isn't a course; "
+      + "put a condition on its own 'except:', 'minimum grade:' or 'within:' line, "
+      + "write a whole subject like 'any ACCT', and put only commas between courses"
+    fail @mistake(if condition_word(code.key) is none { message + advice } else { message })
+  }
+
   if looks_like_range(code.text) {
     fail @mistake(
       "a range of courses is written like 'any ACCT 200-299', on a 'courses:' or 'except:' line, "
@@ -250,6 +259,16 @@ fn Entry.code(self, text: Str) -> Name {
   }
 
   code
+}
+
+// Catalogs word their conditions with these. Taken as a code, a condition would do nothing.
+const condition_words: List<Text> = [
+  "all", "and", "any", "but", "except", "excluding", "grade", "minimum", "not", "or", "than",
+  "with", "within", "years",
+]
+
+fn condition_word(item: Str) -> Text? {
+  word_keys(item.replace(":", " ")).first_where(word => condition_words.has(word))
 }
 
 // Two numbers suggest a missing comma, and a word that begins with a mark suggests a note.

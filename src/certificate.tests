@@ -96,13 +96,13 @@ test "an item that would be one code without its spaces is refused with that adv
     "CSC 108 H1",
     "A 1 A 2",
     "A1\tA2",
-    "A 1 or A 2",
+    "A 1 to A 2",
     "A 1/A 2",
     "A & B",
     "A 1 - 5",
     "A 2 (new)",
     "A 2 #2024",
-    "A 2 within: 5 years",
+    "A 2 credits: 5",
   )
   before = "{top}{core}{each("courses", "except", "equivalent")}: B 1, "
   expect mistake_in("{before}{item}")
@@ -110,9 +110,22 @@ test "an item that would be one code without its spaces is refused with that adv
   expect mistake_in("{before}{unicode.words(item).join("")}") == "no mistake"
 }
 
+test "a condition is refused as one, whatever else is wrong with it" {
+  item = each("A 1 or A 2", "A 2 within: 5 years", "A 1 or B 200-299", "with a C (2.0)")
+  before = "{top}{core}{each("courses", "except", "equivalent")}: B 1, "
+  mistake = mistake_in("{before}{item}")
+  expect mistake.starts_with("7: '{item}' has the word '") and mistake.ends_with(advice)
+  expect mistake_in("{before}{item.replace(" ", "")}") == "no mistake"
+}
+
+test "leaving out the spaces isn't advised where a colon would still end the word" {
+  expect mistake_in("{top}{core}courses: any ACCT, within: 1 year")
+    .ends_with("and put only commas between courses")
+}
+
 test "a code that ends like a range is refused, unless it's written without spaces" {
   word = each("200-299", "200\u{2013}299", "101-01", "2xx", "2XX", "1xxx", "200+", "2xx \u{200b}")
-  item = "{each("ACCT", "POL SCI", "A 1 or B")} {word}"
+  item = "{each("ACCT", "POL SCI", "A 1 to B")} {word}"
   before = "{top}{core}{each("courses", "except", "equivalent")}: B 1, "
   expect mistake_in("{before}{item}")
     == "7: a range of courses is written like 'any ACCT 200-299', on a 'courses:' or 'except:' "

@@ -57,6 +57,11 @@ pub fn key_of(text: Str) -> Text {
   unicode.name_key(visible)
 }
 
+// The key of each word that can be seen.
+pub fn word_keys(text: Str) -> List<Text> {
+  unicode.words(text).map(word => key_of(word)).filter(key => not key.is_empty())
+}
+
 // Editors and web pages put these in place of the marks that were typed.
 table keyboard_form(char: Char) -> Char {
   '\u{2018}' or '\u{2019}' or '\u{2bc}' => '\''

@@ -1,5 +1,5 @@
 // Finds names in the two files that don't match, but may have been meant to. Names are free text,
-// so only the adviser can tell "or BIO 101", which is a slip, from "BIO 101 L", which is a course.
+// so only the adviser can tell "see BIO 101", which is a slip, from "BIO 101 L", which is a course.
 import unicode
 import ./fields { Name }
 import ./plan { Case }

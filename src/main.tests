@@ -75,7 +75,9 @@ test "a reader that goes away ends the tool with 141" with scenarios {
 test "a list that's worded as in a catalog doesn't lose a course unseen" with scenarios {
   with_tool(() => {
     write_file("rules", example_rules.replace("CIS 110, BUS 120", "CIS 110, or BUS 120"))
-    expect run_command(usual).stdout.contains("'or BUS 120' in the rules")
+    expect run_command(usual).stderr.starts_with("credit-mapper: rules:13: 'or BUS 120' has")
+    write_file("rules", example_rules.replace("CIS 110, BUS 120", "CIS 110, also BUS 120"))
+    expect run_command(usual).stdout.contains("'also BUS 120' in the rules")
   })
 }
 

@@ -1,6 +1,6 @@
 // Patterns such as `any ACCT 200-299`, which pick courses out by their codes' subjects and numbers.
 import unicode
-import ./fields { Mistake, has_stray_mark, key_of }
+import ./fields { Mistake, has_stray_mark, word_keys }
 
 // A part that's none fits every code.
 pub type Pattern { subject: Text?, range: Range? }
@@ -90,8 +90,4 @@ fn parse_range(word: Str) -> Range? {
 
 fn parse_number(text: Str) -> Number? {
   if text.char_list().all(char => unicode.is_digit(char)) { number_in(text) } else { none }
-}
-
-fn word_keys(item: Str) -> List<Text> {
-  unicode.words(item).map(word => key_of(word)).filter(key => not key.is_empty())
 }

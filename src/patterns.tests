@@ -1,3 +1,5 @@
+import ./fields { key_of }
+
 fn fits(pattern: Str, code: Str) -> Bool { read_pattern(pattern, 1).fits(key_of(code)) }
 
 test "an item is a pattern just when its first word is 'any'" {
