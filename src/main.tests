@@ -847,3 +847,56 @@ test "a condition after a comma is refused by its line" with scenarios {
     ),
   )
 }
+
+test "a code is the same course however it's punctuated" with scenarios {
+  courses = """
+    course,completed,credits,school
+    ACCT 201,2023-05-12,3,Home College
+    ACCT-201,2024-05-10,4,Home College
+    ACCT*290,2024-05-10,3,Home College
+    ACCT 090,2023-05-12,1,Home College
+    acct_90,2024-05-10,2,Home College
+    MTH.95,2024-05-10,3,Valley State
+    C# 101,2024-05-10,3,Home College
+    ACCT. 310,2024-05-10,3,Home College
+    """
+  rules = """
+    certificate: Test
+    school: Home College
+    transfer cap: 6
+    equivalent: MATH-100, MTH 095
+    requirement: Accounting
+    credits: 12
+    courses: any ACCT
+    except: ACCT 290, any ACCT. 300-399
+    requirement: Skills
+    credits: 6
+    courses: MATH 100, any C
+    """
+  stdout = """
+    Test at Home College, as of 2027-01-06
+    Credits remaining: 9 of 18
+    Transfer credits used: 3 of 6
+
+    Accounting: 6 remaining (needs 12, has 6)
+      ACCT-201   4 cr  2024-05-10  Home College
+      acct_90    2 cr  2024-05-10  Home College
+
+    Skills: 3 remaining (needs 6, has 3)
+      MTH.95     3 cr  2024-05-10  Valley State (transfer)
+
+    Unused courses:
+      ACCT 201   3 cr  2023-05-12  Home College
+        The same course counts instead: ACCT-201 of 2024-05-10.
+      ACCT*290   3 cr  2024-05-10  Home College
+        Excluded from Accounting.
+      ACCT 090   1 cr  2023-05-12  Home College
+        The same course counts instead: acct_90 of 2024-05-10.
+      C# 101     3 cr  2024-05-10  Home College
+        No requirement accepts it.
+      ACCT. 310  3 cr  2024-05-10  Home College
+        Excluded from Accounting.
+
+    """
+  check_run(courses, rules, CommandResult { stdout })
+}
