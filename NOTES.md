@@ -14,7 +14,8 @@
 ## Rules that must always hold
 1. No allocation that all the rules allow leaves less to study than the one that's shown, just as if
    each pattern's codes were listed.
-2. No course counts twice, and of several equivalent courses only one counts at all.
+2. No course counts twice, and of several equivalent courses only one counts at all. Nor does one count
+   twice, or escape an exception, by the dashes, dots, asterisks, underscores or zeros before its number.
 3. A course never counts toward a requirement that doesn't cover it or that excepts it, nor where it
    misses a minimum grade, nor once it has expired, as judged on the adviser's date.
 4. Transfer credit stays within its cap.
@@ -51,7 +52,11 @@
   which is the first that applies of: no credits, an equivalent counts, already met, the cap.
 - A pattern's range is one word, so `any ACCT 200 - 299` is refused, as is `any ACCT 200`. Numbers
   may be of any length, and in any script's digits.
-- A pattern's subject loses a final dash, as a code's does, and is refused for the same stray marks.
+- A pattern's subject is refused for the same stray marks as a code. `any course.` isn't `any course`,
+  but is for the subject COURSE.
+- The marks between a subject and its number aren't a note, so the rules may list `ACCT - 201`.
+- A code without a number keeps its marks. `Internship*` isn't `Internship`, though both fit
+  `any Internship`.
 - A minimum may list P, S, CR or TR twice, but can't have a second letter grade.
 - An item with one of a catalog's words, such as `except`, is refused for the first of them, whatever
   else is wrong with it. A code that's just such a word, like `ALL`, can only be covered by a pattern.
@@ -64,5 +69,6 @@
   row's commas is refused, since stray quotes may have made it out of other rows.
 - Codes that look alike aren't pointed out if the student took both, or if the list that has the one
   covers the other too. A list is an `equivalent:` line, or a requirement's `courses:`, or its
-  `except:`. Names that look alike don't change the exit code.
+  `except:`. Names that look alike don't change the exit code. Their numbers are compared as written, so
+  `ACCT 090` doesn't look like `ACCT 90 R`.
 - Without a `grade` column, any heading that contains "grade" is refused, even `Upgraded`.

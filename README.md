@@ -101,6 +101,15 @@ Indents and blank lines don't matter, and a line that begins with `#` is a comme
 codes and schools match whatever their case and spacing, and credits run from 0 to 100000 with up to
 two decimals. `school:` and `equivalent:` apply to the whole certificate wherever they stand.
 
+### When two codes are the same course
+In both files, a code also ignores the dashes, dots, asterisks and underscores between its subject and
+its number, and that number's leading zeros. So `ACCT 90`, `ACCT-090` and `acct_90` are the same course
+for every rule, and the report prints each row's own spelling. This doesn't apply to schools.
+
+Other marks still matter, so `C# 101` isn't `C 101`. So does all that follows the number: `BIO 101 L`
+isn't `BIO 101`. **A title or an R after the number makes a different course,** so `ACCT 290 R` can
+count beside `ACCT 290`, or despite `except: ACCT 290`.
+
 ### Patterns and exceptions
 "Any 200-level accounting course except ACCT 290, or BUS 120, with a C or better" is written:
 
@@ -113,8 +122,9 @@ two decimals. `school:` and `equivalent:` apply to the whole certificate whereve
 A pattern is `any course`, `any ACCT`, `any course 200-299` or `any ACCT 200-299`, in upper or lower
 case. Its subject is one word with no digit. A range includes both ends, and takes any style of dash.
 
-A code's subject is all that precedes its first digit, without spaces or a final dash, and its number
-is its first run of digits. So `POL SCI-090L` fits `any POLSCI 1-99`, and `ACCTG 250` doesn't fit
+A code's subject is all that precedes its first digit, without spaces or any of those four marks at its
+end, and its number is its first run of digits. So `POL SCI-090L` fits `any POLSCI 1-99`, and
+`ACCTG 250` doesn't fit `any ACCT`. A pattern's subject loses the same final marks, so `any ACCT.` is
 `any ACCT`. A code without digits is all subject, and in no range.
 
 `courses:` and `except:` each cover a course if its code, or any equivalent code, is listed or fits a
@@ -210,8 +220,8 @@ such as 2.67, or hours of many different sizes, and requirements that could only
 ## What's proved, and what's tested
 The proofs cover choosing the allocation and finding the reasons. Reading the files, matching a code
 to a pattern, and writing the report are only tested. So the rules below hold for the codes, schools
-and grades as they were read. For example, `ACCT 201` and `ACCT-201` are read as different courses,
-and both can count. And if the grades' heading isn't recognized, an F can count.
+and grades as they were read. For example, `ACCT 201` and `ACCT 201 R` are read as different
+courses, and both can count. And if the grades' heading isn't recognized, an F can count.
 
 These are proved, for all courses, rules and dates:
 

@@ -1,8 +1,10 @@
 // A certificate's rules, and the reader for their file of `label: value` lines.
 import unicode
+import ./codes { Code, read_code, without_joining_marks }
 import ./equivalents { Equivalents }
 import ./fields {
-  Credits, Mistake, Name, has_line_break, has_stray_mark, read_credits, read_name, word_keys,
+  Credits, Mistake, Name, has_line_break, has_stray_mark, key_of, read_credits, read_name,
+  word_keys,
 }
 import ./grades { Minimum, parse_minimum }
 import ./patterns { Pattern, is_pattern, looks_like_range, read_pattern }
@@ -15,7 +17,7 @@ pub type Certificate {
   pub readonly transfer_grade: Minimum?,
   pub readonly requirements: List<Requirement>,
   pub readonly equivalents: Equivalents,
-  pub readonly equivalent_codes: List<List<Name>>,  // These are the lines as they were written.
+  pub readonly equivalent_codes: List<List<Code>>,  // These are the lines as they were written.
 }
   claim every requirement in @requirements { requirement.agrees_with(@equivalents) }
 
@@ -167,7 +169,7 @@ fn read_requirement(section: Section, equivalents: Equivalents) -> Requirement {
 fn read_selection(entries: [Entry], equivalents: Equivalents) -> Selection {
   claim if succeeds { result.agrees_with(equivalents) }
 
-  var codes = List<Name>(), patterns = List<Pattern>()
+  var codes = List<Code>(), patterns = List<Pattern>()
   for entry in entries {
     for item in entry.items() {
       if is_pattern(item) {
@@ -224,7 +226,7 @@ fn Entry.school(self) -> Name {
 
 fn Entry.items(self) -> List<Str> { @value.split(',').map(item => unicode.trim(item)) }
 
-fn Entry.equivalent_codes(self) -> List<Name> {
+fn Entry.equivalent_codes(self) -> List<Code> {
   if not @value.has(',') {
     fail @mistake("expected two or more courses, with commas between")
   }
@@ -236,8 +238,8 @@ fn Entry.equivalent_codes(self) -> List<Name> {
   @items().map(item => @code(item))
 }
 
-fn Entry.code(self, text: Str) -> Name {
-  code = read_name(text, "a course in this list", @line)
+fn Entry.code(self, text: Str) -> Code {
+  code = read_code(text, "a course in this list", @line)
   advice = "; if that really is one code, write it without spaces"
   if condition_word(code.text) is some(word) {
     message = "'{code.text}' has the word '{word}', so it isn't a course; "
@@ -246,16 +248,17 @@ fn Entry.code(self, text: Str) -> Name {
     fail @mistake(if condition_word(code.key) is none { message + advice } else { message })
   }
 
-  if looks_like_range(code.text) {
+  plain = without_joining_marks(code.text)
+  if looks_like_range(plain) {
     fail @mistake(
       "a range of courses is written like 'any ACCT 200-299', on a 'courses:' or 'except:' line, "
         + "but found '{code.text}'{advice}"
     )
   }
 
-  if not is_one_code(code.text) {
+  if not is_one_code(plain) {
     message = "expected one course between commas, but found '{code.text}'"
-    fail @mistake(if is_one_code(code.key) { message + advice } else { message })
+    fail @mistake(if is_one_code(key_of(plain)) { message + advice } else { message })
   }
 
   code

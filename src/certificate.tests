@@ -10,13 +10,13 @@ fn mistake_in(text: Str) -> Text {
 }
 
 fn Certificate.identify(self, code: Str) -> Text {
-  @equivalents.identity(read_name(code, "it", 0).key)
+  @equivalents.identity(read_code(code, "it", 0).key)
 }
 
 fn Requirement.listed_keys(self) -> List<Text> { @courses.codes.map(code => code.key) }
 
 fn Certificate.lists(self, at: Size, code: Str) -> Bool {
-  @requirements[at].courses.has(@equivalents, read_name(code, "it", 0).key)
+  @requirements[at].courses.has(@equivalents, read_code(code, "it", 0).key)
 }
 
 test "reads every kind of line" {
@@ -131,6 +131,12 @@ test "a code that ends like a range is refused, unless it's written without spac
     == "7: a range of courses is written like 'any ACCT 200-299', on a 'courses:' or 'except:' "
       + "line, but found '{item}'{advice}"
   expect mistake_in("{before}{item.replace(" ", "")}") == "no mistake"
+}
+
+test "marks between a subject and its number aren't a note, and don't hide one or a range" {
+  expect parse("{top}{core}courses: {each("B - 1", "B *1", "B . _ 01")}").lists(0, "B 1")
+  item = each("B -200-299", "B *2xx", "B - 1 - 5", "B 1 - new", "B - new", "- B 1", "- 1", "B / 1")
+  expect mistake_in("{top}{core}courses: {item}").starts_with("7: ")
 }
 
 test "a school is refused if it has a note or quotes" {

@@ -70,3 +70,16 @@ test "a pattern goes by a subject and a number, however either is spelled" (seed
   expect counted([code], "courses: {pattern}") == fitting
   expect counted([code], "courses: any course\nexcept: {pattern}") == 1 - fitting
 }
+
+fn key(text: Str) -> Text { read_code(text, "it", 1).key }
+
+test "a number loses its leading zeros in any script, and at any length" {
+  expect key("A {"0".repeat(40)}{"9".repeat(30)}") == "a{"9".repeat(30)}"
+  expect key("A ０９０") == key("A ９０") and key("A 000") == key("A 0") and key("A 0") != key("A")
+}
+
+test "marks and zeros anywhere else still matter" {
+  expect key(each("A/1", "A&1", "A:1", "A-#1", "-A 1", "A 1*", "A 1.")) != key("A 1")
+  expect key("A1-01") != key("A1-1") and key("15-112") != key("15112")
+  expect key("Internship*") != key("Internship")
+}

@@ -6,7 +6,7 @@ pub type Amount = Decimal(2)
 // The limit is far beyond any certificate, and keeps the search's exact sums within 64 bits.
 pub type Credits = Amount where 0 <= it <= 100_000
 
-// A course's code or a school's name. Two are the same if their keys are.
+// The name of a school, a certificate or a requirement. Two are the same if their keys are.
 pub type Name { pub readonly text: Text, pub readonly key: Text }
 
 pub data Mistake { line: Int, message: Text }

@@ -1,7 +1,6 @@
 // Finds names in the two files that don't match, but may have been meant to. Names are free text,
 // so only the adviser can tell "see BIO 101", which is a slip, from "BIO 101 L", which is a course.
 import unicode
-import ./fields { Name }
 import ./plan { Case }
 import ./selection { Selection }
 
@@ -11,7 +10,7 @@ pub fn find_lookalikes(case: Case) -> List<Lookalike> {
   rules = case.certificate
   var found = Set<Lookalike>()
   transfers = case.courses.filter(course => case.is_transfer(course))
-  add_pairs(edit found, [rules.school], transfers.map(course => course.school))
+  add_pairs(edit found, [rules.school.text], transfers.map(course => course.school.text))
 
   var lists = rules.equivalent_codes.map(codes => Selection.new(codes, [], rules.equivalents))
   for requirement in rules.requirements {
@@ -21,23 +20,23 @@ pub fn find_lookalikes(case: Case) -> List<Lookalike> {
   // A code that's in both files is a real one.
   taken = Set.of(case.courses.map(course => course.code.key))
   for list in lists {
-    unmatched = list.codes.filter(code => not taken.has(code.key))
+    unmatched = list.codes.filter(code => not taken.has(code.key)).map(code => code.text)
     if unmatched.is_empty() { continue }
     left_out = case.courses.filter(course => not list.has(rules.equivalents, course.code.key))
-    add_pairs(edit found, unmatched, left_out.map(course => course.code))
+    add_pairs(edit found, unmatched, left_out.map(course => course.code.text))
   }
 
   found.keys()
 }
 
 // Two names look alike if one has all of the other's words and numbers.
-fn add_pairs(edit found: Set<Lookalike>, in_rules: [Name], in_courses: [Name]) {
-  others = Map.of(in_courses, name => (name.text, words_and_numbers(name)))
+fn add_pairs(edit found: Set<Lookalike>, in_rules: [Text], in_courses: [Text]) {
+  others = Map.of(in_courses, name => (name, words_and_numbers(name)))
   for name in in_rules {
     parts = words_and_numbers(name)
     for other, other_parts in others {
       if includes(parts, other_parts) or includes(other_parts, parts) {
-        found.add(Lookalike { in_rules: name.text, in_courses: other })
+        found.add(Lookalike { in_rules: name, in_courses: other })
       }
     }
   }
@@ -48,8 +47,8 @@ fn includes(parts: [Text], others: [Text]) -> Bool {
 }
 
 // "Bio-101L" has "bio", "101" and "l".
-fn words_and_numbers(name: Name) -> List<Text> {
-  text = unicode.name_key(unicode.nfkc(name.text))
+fn words_and_numbers(name: Str) -> List<Text> {
+  text = unicode.name_key(unicode.nfkc(name))
   words = unicode.split_where(text, char => not unicode.is_letter(char))
   numbers = unicode.split_where(text, char => not unicode.is_digit(char))
   (words + numbers).filter(part => not part.is_empty()).map(part => Text(part))

@@ -8,8 +8,13 @@ fn pairs(codes: [Str], listed: Str, more: Str = "") -> List<Text> {
 }
 
 test "a catalog's short forms are pointed out" {
-  written = each("102", "MATH 101/102", "MATH/STAT 102", "MATH-102", "math102*", "ＭＡＴＨ １０２")
+  written = each("102", "MATH 101/102", "MATH/STAT 102", "MATH:102", "math102*", "ＭＡＴＨ １０２")
   expect pairs(["MATH 102"], "MATH 100, {written}") == ["{written} ~ MATH 102"]
+}
+
+test "two spellings of one code aren't pointed out" {
+  expect pairs(["MATH 102"], each("MATH-102", "math*0102")) == []
+  expect pairs(["BIO-290"], "any BIO", "except: BIO 290") == []
 }
 
 test "each pair is given once" {
@@ -37,8 +42,8 @@ test "a pattern is never pointed out, and nor is a course that one in the same l
 }
 
 test "a slip in an exception is pointed out, since the course would count" {
-  expect pairs(["BIO-290"], "any BIO", "except: BIO 290") == ["BIO 290 ~ BIO-290"]
-  expect pairs(["BIO-290"], "any BIO", "except: BIO 290\nexcept: any BIO 280-299") == []
+  expect pairs(["BIO 290R"], "any BIO", "except: BIO 290") == ["BIO 290 ~ BIO 290R"]
+  expect pairs(["BIO 290R"], "any BIO", "except: BIO 290\nexcept: any BIO 280-299") == []
   expect pairs(["BIO 290", "BIO 290L"], "any BIO", "except: BIO 290") == []
 }
 

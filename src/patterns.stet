@@ -1,5 +1,6 @@
 // Patterns such as `any ACCT 200-299`, which pick courses out by their codes' subjects and numbers.
 import unicode
+import ./codes { subject_of }
 import ./fields { Mistake, has_stray_mark, word_keys }
 
 // A part that's none fits every code.
@@ -17,11 +18,6 @@ pub fn Pattern.fits(self, code: Str) -> Bool {
   if @subject is some(subject) and subject != subject_of(code) { return false }
   range = @range else return true
   number_in(code) is some(number) and range.low <= number <= range.high
-}
-
-// All that precedes the first digit, without a final dash.
-fn subject_of(code: Str) -> Str {
-  unicode.split_prefix_where(code, char => not unicode.is_digit(char)).0.trim_suffix("-")
 }
 
 // The first run of digits.

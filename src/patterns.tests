@@ -1,6 +1,8 @@
-import ./fields { key_of }
+import ./codes { read_code }
 
-fn fits(pattern: Str, code: Str) -> Bool { read_pattern(pattern, 1).fits(key_of(code)) }
+fn fits(pattern: Str, code: Str) -> Bool {
+  read_pattern(pattern, 1).fits(read_code(code, "it", 1).key)
+}
 
 test "an item is a pattern just when its first word is 'any'" {
   expect is_pattern(each("any", " ANY ACCT", "Any\u{a0}101", "\u{200b} any\u{200b} course"))
@@ -11,10 +13,11 @@ test "'any course' fits every code" {
   expect fits(each("any course", "ANY Course"), each("ACCT 101", "INTERNSHIP", "18.06", "?"))
 }
 
-test "a subject is all that precedes the first digit, without spaces or a final dash" {
-  pattern = each("any polsci", "Any POLSCI", "any POLSCI-")
+test "a subject is all that precedes the first digit, without spaces or final marks" {
+  pattern = each("any polsci", "Any POLSCI", "any POLSCI-", "any POLSCI._*")
   expect fits(pattern, each("POL SCI-090L", "polsci9", "POL SCI \u{2013} 1 B2", "Pol Sci"))
-  expect not fits(pattern, each("POLSCIE 90", "POL 90", "POL-SCI 90", "POLSCI--9", "9 POLSCI"))
+  expect fits(pattern, each("POLSCI--9", "Pol Sci.*9", "POLSCI_"))
+  expect not fits(pattern, each("POLSCIE 90", "POL 90", "POL-SCI 90", "POLSCI/9", "9 POLSCI"))
 }
 
 test "a subject may have marks in it" {

@@ -58,6 +58,12 @@ test "a course from home isn't a transfer because an editor curled an apostrophe
   expect best_plan(case) == Plan { allocation: [0], lacking: [600], transferred: 0 }
 }
 
+test "a school's marks and zeros matter, though a code's don't" {
+  rules = certificate.parse("certificate: Test\nschool: District 5\ntransfer cap: 0\n{core}")
+  row = "A,2020-01-01,3,{each("District-5", "District 05")}"
+  expect best_plan(Case { ..case_of([row], core), certificate: rules }).allocation == [none]
+}
+
 test "a code that's pasted with another kind of hyphen is the same code" {
   rules = "requirement: Core\ncredits: 3\ncourses: BIO\u{2011}101"
   expect best_plan(case_of(["BIO-101,2020-01-01,3,Home"], rules)).allocation == [0]

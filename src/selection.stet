@@ -1,12 +1,12 @@
 // The courses that a list of codes and patterns covers. Courses are known here by their keys.
 part proofs/selection
 
+import ./codes { Code }
 import ./equivalents { Equivalents, are_equivalent }
-import ./fields { Name }
 import ./patterns { Pattern }
 
 pub type Selection {
-  pub readonly codes: List<Name>,
+  pub readonly codes: List<Code>,
   patterns: List<Pattern>,
   // These are the identities of its codes, and of those on `equivalent:` lines that fit a pattern.
   identities: Set<Text>,
@@ -29,7 +29,7 @@ pub spec fn Selection.agrees_with(self, equivalents: Equivalents) -> Bool {
   }
 }
 
-pub fn Selection.new(codes: [Name], patterns: [Pattern], equivalents: Equivalents) -> Selection {
+pub fn Selection.new(codes: [Code], patterns: [Pattern], equivalents: Equivalents) -> Selection {
   claim result.codes == codes, result.patterns == patterns, result.agrees_with(equivalents)
 
   fitting = fitting_codes(patterns, equivalents.lines)

@@ -2,10 +2,11 @@
 import csv
 import time { Date }
 import unicode
+import ./codes { Code, read_code }
 import ./fields { Credits, Mistake, Name, has_line_break, read_credits, read_name }
 import ./grades { Grade, read_grade }
 
-pub data Course { code: Name, completed: Date, credits: Credits, school: Name, grade: Grade }
+pub data Course { code: Code, completed: Date, credits: Credits, school: Name, grade: Grade }
 
 const required_columns: List<Text> = ["course", "completed", "credits", "school"]
 
@@ -67,7 +68,7 @@ fn check_quotes(row: [Text], line: Int) {
 fn read_course(reader: csv.Reader) -> Course {
   line = reader.line
   Course {
-    code: read_name(cell(reader, "course"), "the course", line),
+    code: read_code(cell(reader, "course"), "the course", line),
     completed: read_date(cell(reader, "completed"), line),
     credits: read_credits(cell(reader, "credits"), line),
     school: read_name(cell(reader, "school"), "the school", line),

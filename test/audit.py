@@ -197,14 +197,19 @@ def last_day(course, requirement):
     return day_in_month(month_of(course.completed) + requirement.months, course.completed.day)
 
 
+def key(code):
+    """What all the spellings of a course have in common."""
+    return re.sub(r"^(\D*?)[-.*_]*0*(?=\d)", r"\1", code.replace(" ", "").lower())
+
+
 def fits(code, pattern):
-    subject, digits = re.match(r"(\D*)(\d*)", code.replace(" ", "").upper()).groups()
+    subject, digits = re.match(r"(\D*)(\d*)", key(code).upper()).groups()
     is_in_range = not pattern.numbers or (digits != "" and int(digits) in pattern.numbers)
-    return pattern.subject in ["course", subject.removesuffix("-")] and is_in_range
+    return pattern.subject in ["course", subject.rstrip("-.*_")] and is_in_range
 
 
 def equivalent_codes(case, code):
-    codes = {code.replace(" ", "").lower()}
+    codes = {key(code)}
     while more := {other for link in case.links if codes.intersection(link) for other in link} - codes:
         codes |= more
     return codes
@@ -280,7 +285,7 @@ def reasons(case, course, used, lacking):
         return objections + ["It carries no credits."]
     for other in used:
         if other.family == course.family:
-            relation = "The same course" if other.code == course.code else "An equivalent"
+            relation = "The same course" if key(other.code) == key(course.code) else "An equivalent"
             return objections + [f"{relation} counts instead: {other.code} of {other.completed}."]
     if not any(lacking[name] for name in places):
         return objections + [f"Not needed. Already met: {'; '.join(places)}."]

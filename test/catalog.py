@@ -2,9 +2,10 @@
 """Audits the built program's reports on random rules with patterns, exceptions and minimum grades."""
 import itertools
 import random
+import re
 
 from audit import CATALOG_REASONS, LETTERS, PASSING, REASONS, Pattern
-from audit import audit, covers, edge_case, fewest, reasons_seen, run
+from audit import audit, covers, edge_case, fewest, key, reasons_seen, run
 
 SUBJECTS = ["ACCT", "ACCTG", "POL SCI"]
 NUMBERS = [0, 90, 199, 200, 299, 300, 2010]
@@ -20,6 +21,11 @@ def random_minimum(rng):
     return rng.choice([None, [rng.choice(LETTERS), *rng.sample(["P", "S", "CR", "TR"], rng.randint(0, 4))]])
 
 
+def respelled(rng, code):
+    """Puts marks or zeros before the number, as another registrar might."""
+    return re.sub(r"(?=\d)", rng.choice(["", "", "0", "-", ". ", "*", "_00"]), code, count=1)
+
+
 def catalog_case(seed):
     """Each family of an edge case gains two codes from a catalog, which the student may have taken.
     The catalog's other codes are on no `equivalent:` line."""
@@ -31,12 +37,12 @@ def catalog_case(seed):
     ]
     rng.shuffle(catalog)
     families = {code: at // 2 if at < 14 else at for at, code in enumerate(catalog)}
-    links = [[code.replace(" ", "").lower(), f"k{families[code]}{rng.choice('abcde')}"] for code in catalog[:14]]
+    links = [[key(code), f"k{families[code]}{rng.choice('abcde')}"] for code in catalog[:14]]
 
     def redrawn(course):
         code = rng.choice([course.code, *rng.sample(catalog, 2)])
         return course._replace(
-            code=code, family=families.get(code, course.family), grade=rng.choice([*PASSING, "", "F"])
+            code=respelled(rng, code), family=families.get(code, course.family), grade=rng.choice([*PASSING, "", "F"])
         )
 
     # A row doesn't show its grade, so two that look the same are given the same one.
@@ -77,7 +83,7 @@ def without_patterns(case):
     ]
 
     # A family is listed by its K code, which those that were on no line have yet to be given.
-    links = [[course.code, f"k{course.family}a"] for course in case.courses if course.family >= 14]
+    links = [[key(course.code), f"k{course.family}a"] for course in case.courses if course.family >= 14]
     return case._replace(requirements=requirements, links=case.links + links)
 
 

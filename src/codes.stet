@@ -1,0 +1,43 @@
+// A course's code, such as "ACCT 201", which registrars punctuate in many ways.
+import unicode
+import ./fields { key_of, read_name }
+
+// Two codes are the same course if their keys are. A key is like a name's, but also ignores the
+// marks between the subject and the number, and the number's leading zeros.
+pub type Code { pub readonly text: Text, pub readonly key: Text }
+
+// `what` is for the message.
+pub fn read_code(text: Str, what: Str, line: Int) -> Code {
+  name = read_name(text, what, line)
+  Code { text: name.text, key: code_key(name.key) }
+}
+
+fn code_key(name_key: Str) -> Text {
+  (digits, suffix) = unicode.split_prefix_where(split_at_number(name_key).1, unicode.is_digit)
+  if digits.is_empty() { return name_key }
+  number = unicode.split_prefix_where(digits, char => unicode.digit_value(char) == 0).1
+  "{subject_of(name_key)}{if number.is_empty() { "0" } else { number }}{suffix}"
+}
+
+// All of a key that precedes its first digit, without its final marks.
+pub fn subject_of(key: Str) -> Str {
+  unicode.split_suffix_where(split_at_number(key).0, is_joining_mark).0
+}
+
+// A code as it was written, but for the marks between its subject and its number. So "ACCT - 201"
+// is "ACCT 201", and "ACCT-201" is "ACCT201".
+pub fn without_joining_marks(text: Str) -> Text {
+  (start, rest) = split_at_number(text)
+  (subject, joint) =
+    unicode.split_suffix_where(start, char => key_of("{char}").char_list().all(is_joining_mark))
+  if subject.is_empty() or rest.is_empty() { return text }
+  gap = if joint.char_list().any(char => char.is_space()) { " " } else { "" }
+  "{subject}{gap}{rest}"
+}
+
+fn split_at_number(text: Str) -> (Str, Str) {
+  unicode.split_prefix_where(text, char => not unicode.is_digit(char))
+}
+
+// In a key, every style of dash is a hyphen.
+fn is_joining_mark(char: Char) -> Bool { char is '-' | '.' | '*' | '_' }
