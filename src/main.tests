@@ -900,3 +900,68 @@ test "a code is the same course however it's punctuated" with scenarios {
     """
   check_run(courses, rules, CommandResult { stdout })
 }
+
+test "a code with a section number is refused by its line" with scenarios {
+  courses = """
+    course,completed,credits,school
+    MATH 101,2024-05-10,3,Home College
+    MATH 090 01,2023-05-12,3,Home College
+    """
+  rules = """
+    certificate: Test
+    school: Home College
+    transfer cap: 6
+    requirement: Math
+    credits: 6
+    courses: any MATH
+    except: any MATH 0-99
+    """
+  message = "courses:3: the course 'MATH 090 01' has a second number; leave out any section number "
+    + "or title, or if it really is one code, write it like 'MATH220-1', with no spaces and no "
+    + "mark before its first number"
+  check_run(courses, rules, refusal(1, message))
+}
+
+test "real codes that only resemble a condition or a section are taken whole" with scenarios {
+  courses = """
+    course,completed,credits,school
+    OR 301,2024-05-10,3,Home College
+    MATH220-1,2024-05-10,3,Home College
+    MATH220-2,2024-05-10,3,Home College
+    15-112,2024-05-10,3,Home College
+    COMPSCI 1JC3,2024-05-10,3,Home College
+    BIO 101,2024-05-10,3,Home College
+    BIO 101 L,2024-05-10,1,Home College
+    """
+  rules = """
+    certificate: Test
+    school: Home College
+    transfer cap: 6
+    requirement: Methods
+    credits: 15
+    courses: OR301, any MATH 200-299, 15-112, COMPSCI 1JC3
+    requirement: Science
+    credits: 4
+    courses: any BIO
+    """
+  stdout = """
+    Test at Home College, as of 2027-01-06
+    Credits remaining: 0 of 19
+    Transfer credits used: 0 of 6
+
+    Methods: met (needs 15, has 15)
+      OR 301        3 cr  2024-05-10  Home College
+      MATH220-1     3 cr  2024-05-10  Home College
+      MATH220-2     3 cr  2024-05-10  Home College
+      15-112        3 cr  2024-05-10  Home College
+      COMPSCI 1JC3  3 cr  2024-05-10  Home College
+
+    Science: met (needs 4, has 4)
+      BIO 101       3 cr  2024-05-10  Home College
+      BIO 101 L     1 cr  2024-05-10  Home College
+
+    Unused courses: none
+
+    """
+  check_run(courses, rules, CommandResult { stdout })
+}
