@@ -1,4 +1,5 @@
 import random
+import ./fields { key_of }
 
 const header = "course,completed,credits,school\n"
 
@@ -106,4 +107,57 @@ test "notes that are properly quoted cost no row" (seed: u64) {
   ]
   courses = parse(with_notes(seed, codes, notes, each("\n", "\r\n")))
   expect courses.map(course => course.code.text) == codes
+}
+
+// A code is built from its parts, each with what it has that could set a section number apart.
+table Start | text: Str          | has_space: Bool | has_mark: Bool {
+  nothing   | ""                 | false           | false
+  joined    | "MATH"             | false           | false
+  sharp     | "C#"               | false           | false
+  unseen    | "\u{200b} A\u{ad}" | false           | false
+  spaced    | "MATH "            | true            | false
+  two_words | "POL\u{a0}SCI"     | true            | false
+  dashed    | "MATH\u{2013}"     | false           | true
+  dotted    | "POL.SCI"          | false           | true
+  starred   | "*"                | false           | true
+}
+
+table Middle | text: Str  | has_space: Bool | has_mark: Bool {
+  nothing    | ""         | false           | false
+  letters    | "JC"       | false           | false
+  colon      | ":"        | false           | false
+  slash      | "/"        | false           | false
+  unseen     | "\u{200b}" | false           | false
+  space      | " "        | true            | false
+  title      | "L\tPart"  | true            | false
+  dash       | "\u{2212}" | false           | true
+  dot        | "L.S"      | false           | true
+  star       | "*"        | false           | true
+  underscore | "_"        | false           | true
+}
+
+table Ending | text: Str | has_space: Bool {
+  nothing    | ""        | false
+  dashed     | "-L"      | false
+  spaced     | " L"      | true
+}
+
+test "a row is refused just when a later number is set apart, and is otherwise taken whole" (
+  start: Start,
+  first: Middle?,
+  second: Middle?,
+  ending: Ending,
+) {
+  middles = [first, second].filter_map(middle => middle)
+  numbers = middles.map(middle => "{middle.text}{each("01", "２")}").join("")
+  code = "{start.text}220{numbers}{ending.text}"
+  text = "{header}A 1,2024-01-01,3,X\n{code},2024-01-01,3,X\n"
+
+  has_space = start.has_space or ending.has_space or middles.any(middle => middle.has_space)
+  is_set_apart = middles.any(middle => middle.has_space or middle.has_mark)
+  if is_set_apart and (has_space or start.has_mark) {
+    expect parse(text) fails Mistake { line: 3, .. }
+  } else {
+    expect parse(text)[1].code.key.ends_with(key_of("220{numbers}{ending.text}"))
+  }
 }
