@@ -21,7 +21,8 @@
 4. Transfer credit stays within its cap.
 5. The credits remaining are just what the allocation leaves unmet.
 6. Every unused course has a reason, and the reason is true.
-7. A line that can't be understood is refused by its number, and never skipped or guessed at.
+7. A line that can't be understood is refused by its number, and never skipped or guessed at. That
+   includes a list with a condition in it, and a row whose code may have a section number.
 8. A course whose grade earns no credit never counts.
 9. The search has no time limit, and the same files and date give the same report, however long it
    takes. The "still searching" lines never change it or the exit code, even if they can't be written.
@@ -55,6 +56,8 @@
 - A pattern's subject is refused for the same stray marks as a code. `any course.` isn't `any course`,
   but is for the subject COURSE.
 - The marks between a subject and its number aren't a note, so the rules may list `ACCT - 201`.
+- Only a code's first number loses its zeros and the marks before it. `MATH220-1`, `MATH220-01` and
+  `MATH220.1` are three courses.
 - A code without a number keeps its marks. `Internship*` isn't `Internship`, though both fit
   `any Internship`.
 - A minimum may list P, S, CR or TR twice, but can't have a second letter grade.

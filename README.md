@@ -61,6 +61,15 @@ and with F if it doesn't. You can keep the originals in a column with another he
 Without a `grade` column, every course is taken as passed. So if there's none, a heading that contains
 "grade", such as `Final grade`, is refused until you rename it.
 
+### Section numbers
+Leave section numbers out of the codes. A row is refused if its code has two numbers with a space, a
+dash, a dot, an asterisk or an underscore anywhere between them, as in `MATH 090 01` or `MATH 101-01`.
+
+The exception is a code with no spaces, and no such mark before its first number, like `MATH220-1` or
+`15-112`. That's taken whole, so write a real code with two numbers that way. A section number that's
+written so, or after another mark as in `MATH 101/01`, makes a different course. `COMPSCI 1JC3` has
+only letters between its numbers, and is taken too.
+
 ## The certificate's rules
 ```
 certificate: Bookkeeping

@@ -1,6 +1,6 @@
 // A course's code, such as "ACCT 201", which registrars punctuate in many ways.
 import unicode
-import ./fields { key_of, read_name }
+import ./fields { key_of, read_name, word_keys }
 
 // Two codes are the same course if their keys are. A key is like a name's, but also ignores the
 // marks between the subject and the number, and the number's leading zeros.
@@ -33,6 +33,16 @@ pub fn without_joining_marks(text: Str) -> Text {
   if subject.is_empty() or rest.is_empty() { return text }
   gap = if joint.char_list().any(char => char.is_space()) { " " } else { "" }
   "{subject}{gap}{rest}"
+}
+
+// Whether a later number is set apart from the first, as a section's is in "MATH 101-01". That
+// can't be told from a code like "MATH220-1", so the adviser marks a real one by writing it so.
+pub fn Code.may_have_section(self) -> Bool {
+  words = word_keys(@text).join(" ")
+  (start, rest) = split_at_number(words)
+  if not words.has(' ') and not start.char_list().any(is_joining_mark) { return false }
+  numbers = unicode.split_suffix_where(rest, char => not unicode.is_digit(char)).0
+  numbers.has(' ') or numbers.char_list().any(is_joining_mark)
 }
 
 fn split_at_number(text: Str) -> (Str, Str) {

@@ -68,7 +68,7 @@ fn check_quotes(row: [Text], line: Int) {
 fn read_course(reader: csv.Reader) -> Course {
   line = reader.line
   Course {
-    code: read_code(cell(reader, "course"), "the course", line),
+    code: read_course_code(cell(reader, "course"), line),
     completed: read_date(cell(reader, "completed"), line),
     credits: read_credits(cell(reader, "credits"), line),
     school: read_name(cell(reader, "school"), "the school", line),
@@ -78,6 +78,21 @@ fn read_course(reader: csv.Reader) -> Course {
 
 fn cell(reader: csv.Reader, column: Str) -> Text {
   unicode.trim(reader.get(column) else panic("every row has the header's columns"))
+}
+
+// With a section number in it, a code would miss its exceptions, and its retakes would count too.
+fn read_course_code(text: Str, line: Int) -> Code {
+  code = read_code(text, "the course", line)
+  if code.may_have_section() {
+    fail Mistake {
+      line,
+      message: "the course '{code.text}' has a second number; leave out any section number or "
+        + "title, or if it really is one code, write it like 'MATH220-1', with no spaces and no "
+        + "mark before its first number",
+    }
+  }
+
+  code
 }
 
 fn read_date(text: Str, line: Int) -> Date {
