@@ -965,3 +965,53 @@ test "real codes that only resemble a condition or a section are taken whole" wi
     """
   check_run(courses, rules, CommandResult { stdout })
 }
+
+test "a heading is read whatever can't be seen in it" with scenarios {
+  courses = """
+    course,completed,credits,school,gra\u{ad}de,term
+    ACCT 201,2024-05-10,3,Home College,F,S
+    ACCT 202,2023-12-15,3,Home College,B,F
+    """
+  rules = """
+    certificate: Test
+    school: Home College
+    transfer cap: 6
+    requirement: Accounting
+    credits: 6
+    courses: any ACCT
+    """
+  stdout = """
+    Test at Home College, as of 2027-01-06
+    Credits remaining: 3 of 6
+    Transfer credits used: 0 of 6
+
+    Accounting: 3 remaining (needs 6, has 3)
+      ACCT 202  3 cr  2023-12-15  Home College
+
+    Unused courses:
+      ACCT 201  3 cr  2024-05-10  Home College
+        Its grade, F, earns no credit.
+
+    """
+  check_run(courses, rules, CommandResult { stdout })
+}
+
+test "a failing grade in another column is refused by its line" with scenarios {
+  courses = """
+    course,completed,credits,school,Result
+    ACCT 201,2024-05-10,3,Home College,B
+    ACCT 202,2024-05-10,3,Home College,F
+    """
+  rules = """
+    certificate: Test
+    school: Home College
+    transfer cap: 6
+    requirement: Accounting
+    credits: 6
+    courses: any ACCT
+    """
+  message =
+    "courses:3: this row has no grade, but the 'Result' column has F, which earns no credit; "
+      + "put the row's real grade in a 'grade' column"
+  check_run(courses, rules, refusal(1, message))
+}
