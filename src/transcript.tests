@@ -161,3 +161,49 @@ test "a row is refused just when a later number is set apart, and is otherwise t
     expect parse(text)[1].code.key.ends_with(key_of("220{numbers}{ending.text}"))
   }
 }
+
+// Scatters characters that can't be seen through the text, and changes the case of some letters.
+fn disguised(edit rng: random.Rng, text: Str) -> Text {
+  unseen = ["", "", "", "\u{ad}", "\u{200b}", "\u{200e}", "\u{2060}", "\u{feff}"]
+  " {text} ".char_list()
+    .map(char => {
+      letter = if rng.below(2) == 0 { char.lower_ascii() } else { unicode.upper_char(char) }
+      "{unseen[rng.below(unseen.size)]}{letter}"
+    })
+    .join("")
+}
+
+test "a row with a failing grade anywhere passes only by a grade of its own" (seed: u64) {
+  var rng = random.new(seed)
+  failing = "F W WF WP I IP NP NC U AU".words().list()
+  harmless = ["", "B", "TR", "Fall", "F 2024", "F+", "55"]
+  is_failing = each(false, true)
+  held = if is_failing {
+    failing[rng.below(failing.size)]
+  } else {
+    harmless[rng.below(harmless.size)]
+  }
+
+  // Neither a code nor a school is a grade, whatever it looks like.
+  var columns: List<(Text, Text)> = [
+    ("course", "F"),
+    ("completed", "2024-01-01"),
+    ("credits", "3"),
+    ("school", "U"),
+    ("", "evening"),
+  ]
+  grades: List<Grade?> = [none, :blank, :b, :w]
+  grade = grades[each(0..4)]
+  if grade is some(given) { columns.push(("grade", disguised(edit rng, given.text))) }
+  heading = each("Result", "", if grade is none { "term" } else { "Final grade" })
+  columns.push((heading, disguised(edit rng, held)))
+  rng.shuffle(edit columns)
+
+  headings = columns.map(column => disguised(edit rng, column.0))
+  text = "{headings.join(",")}\n{columns.map(column => column.1).join(",")}\n"
+  if is_failing and grade is none | some(:blank) {
+    expect parse(text) fails Mistake { line: 2, .. }
+  } else {
+    expect parse(text).map(course => course.grade) == [grade else :blank]
+  }
+}
