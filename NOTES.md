@@ -23,7 +23,8 @@
 6. Every unused course has a reason, and the reason is true.
 7. A line that can't be understood is refused by its number, and never skipped or guessed at. That
    includes a list with a condition in it, and a row whose code may have a section number.
-8. A course whose grade earns no credit never counts.
+8. A course whose grade earns no credit never counts. A row with no grade is refused if an ignored
+   column holds just such a grade.
 9. The search has no time limit, and the same files and date give the same report, however long it
    takes. The "still searching" lines never change it or the exit code, even if they can't be written.
 10. The final credits remaining lie within every range that was printed on the way, ends included.
@@ -74,4 +75,8 @@
   covers the other too. A list is an `equivalent:` line, or a requirement's `courses:`, or its
   `except:`. Names that look alike don't change the exit code. Their numbers are compared as written, so
   `ACCT 090` doesn't look like `ACCT 90 R`.
+- Two headings that differ only in case or in characters that can't be seen are refused as repeats,
+  but any number may be blank.
+- If several ignored columns hold a grade that earns no credit, the first is named. One with a blank
+  heading is named by its number.
 - Without a `grade` column, any heading that contains "grade" is refused, even `Upgraded`.

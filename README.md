@@ -40,7 +40,7 @@ can't be read, and 3 if the report couldn't be written. Both files are UTF-8.
 
 ## The student's courses
 This is CSV, with a row for each course. The columns can be in any order, `grade` is optional, and
-any others are ignored.
+any others are ignored. So are invisible characters, such as a soft hyphen, in the headings.
 
 ```
 course,completed,credits,school,grade
@@ -58,8 +58,11 @@ Grades match whatever their case, spacing or style of dash, and any other is ref
 For another scale, such as percentages, replace each grade with P if your school gives credit for it,
 and with F if it doesn't. You can keep the originals in a column with another heading.
 
-Without a `grade` column, every course is taken as passed. So if there's none, a heading that contains
-"grade", such as `Final grade`, is refused until you rename it.
+A row whose grade is blank or missing is refused if a column that's otherwise ignored, such as
+`Result`, holds just a grade that earns no credit. If that's really something else, like F for fall,
+give the row a grade. And without a `grade` column, a heading that contains "grade", such as
+`Final grade`, is refused until you rename it. **Otherwise a blank or missing grade passes,** even if
+another column says `Failed` or `42`.
 
 ### Section numbers
 Leave section numbers out of the codes. A row is refused if its code has two numbers with a space, a
@@ -230,7 +233,7 @@ such as 2.67, or hours of many different sizes, and requirements that could only
 The proofs cover choosing the allocation and finding the reasons. Reading the files, matching a code
 to a pattern, and writing the report are only tested. So the rules below hold for the codes, schools
 and grades as they were read. For example, `ACCT 201` and `ACCT 201 R` are read as different
-courses, and both can count. And if the grades' heading isn't recognized, an F can count.
+courses, and both can count. And a failed course can count if its row has no grade.
 
 These are proved, for all courses, rules and dates:
 

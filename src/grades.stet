@@ -90,6 +90,6 @@ pub fn parse_minimum(text: Str) -> Minimum? {
   Minimum { letter, passes }
 }
 
-fn find_grade(key: Str) -> Grade? {
+pub fn find_grade(key: Str) -> Grade? {
   Grade.all.first_where(grade => grade.text.equals_no_case_ascii(key))
 }

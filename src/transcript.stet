@@ -3,10 +3,13 @@ import csv
 import time { Date }
 import unicode
 import ./codes { Code, read_code }
-import ./fields { Credits, Mistake, Name, has_line_break, read_credits, read_name }
-import ./grades { Grade, read_grade }
+import ./fields { Credits, Mistake, Name, has_line_break, key_of, read_credits, read_name }
+import ./grades { Grade, find_grade, read_grade }
 
 pub data Course { code: Code, completed: Date, credits: Credits, school: Name, grade: Grade }
+
+// Each column has a heading, as the adviser sees it, and a key that it's looked up by.
+type Header { headings: List<Text>, keys: List<Text> }
 
 const required_columns: List<Text> = ["course", "completed", "credits", "school"]
 
@@ -16,39 +19,70 @@ pub fn parse(text: Str) -> List<Course> {
   }
 }
 
+// `named_reader` won't do, since it compares the headings with their invisible characters.
 fn read_rows(text: Str) -> List<Course> {
-  var reader = csv.named_reader(text, ','), courses = List<Course>()
-  read_header(edit reader)
+  var reader = csv.reader(text, ','), courses = List<Course>()
+  names: List<Text> = if reader.next() { reader.row } else { [] }
+  header = read_header(names, reader.line)
   while reader.next() {
+    if reader.row.size != names.size {
+      fail csv.ParseError { line: reader.line, kind: :wrong_cell_count }
+    }
+
     // Spreadsheets save an empty row as commas alone.
     if reader.row.all(cell => cell.is_blank()) { continue }
-    courses.push(read_course(reader))
+    course = read_course(header, reader.row, reader.line)
     check_quotes(reader.row, reader.line)
+    if course.grade == :blank { check_other_columns(header, reader.row, reader.line) }
+    courses.push(course)
   }
 
   courses
 }
 
-fn read_header(edit reader: csv.Reader) {
+fn read_header(names: [Text], line: Size) -> Header {
   // A heading may be wrapped. But if rows ended at another break, they'd all pass for headings.
-  if reader.names.any(name => name.lines().any(part => has_line_break(part))) {
-    fail Mistake { line: reader.line, message: "a line has to end with LF or CR LF" }
+  if names.any(name => name.lines().any(part => has_line_break(part))) {
+    fail Mistake { line, message: "a line has to end with LF or CR LF" }
   }
 
-  check_quotes(reader.names, reader.line)
-  headings = reader.names.map(name => unicode.words(name).join(" "))
-  reader.rename_columns(name => unicode.name_key(name))
-  if required_columns.first_where(column => not reader.names.has(column)) is some(missing) {
-    fail Mistake { line: reader.line, message: "the header has no '{missing}' column" }
+  check_quotes(names, line)
+  headings = names.map(name => unicode.words(visible(name)).join(" "))
+  keys = names.map(name => unicode.name_key(visible(name)))
+  named = keys.filter(key => not key.is_empty())
+  if Set.of(named).size < named.size { fail csv.ParseError { line, kind: :duplicate_column } }
+  if required_columns.first_where(column => not keys.has(column)) is some(missing) {
+    fail Mistake { line, message: "the header has no '{missing}' column" }
   }
 
   // If a column of grades were ignored, every course would be taken as passed.
-  if reader.names.has("grade") { return }
-  if headings.first_where(name => unicode.name_key(name).contains("grade")) is some(heading) {
+  if not keys.has("grade") and keys.find_where(key => key.contains("grade")) is some(at) {
     fail Mistake {
-      line: reader.line,
-      message: "the header has no 'grade' column, so rename '{heading}' to 'grade', "
+      line,
+      message: "the header has no 'grade' column, so rename '{headings[at]}' to 'grade', "
         + "or to something without that word if it doesn't hold the grades",
+    }
+  }
+
+  Header { headings, keys }
+}
+
+fn visible(text: Str) -> Text {
+  unicode.split_where(text, unicode.is_default_ignorable).join("")
+}
+
+// A row with no grade is taken as passed, but its grade may be under another heading.
+fn check_other_columns(header: Header, row: [Text], line: Int) {
+  for at, text in row {
+    if required_columns.has(header.keys[at]) { continue }
+    if find_grade(key_of(text)) is some(grade) and not grade.earns_credit {
+      heading = header.headings[at]
+      column = if heading.is_empty() { "column {at + 1}" } else { "the '{heading}' column" }
+      fail Mistake {
+        line,
+        message: "this row has no grade, but {column} has {grade.text}, which earns no credit; "
+          + "put the row's real grade in a 'grade' column",
+      }
     }
   }
 }
@@ -65,19 +99,20 @@ fn check_quotes(row: [Text], line: Int) {
   }
 }
 
-fn read_course(reader: csv.Reader) -> Course {
-  line = reader.line
+fn read_course(header: Header, row: [Text], line: Int) -> Course {
   Course {
-    code: read_course_code(cell(reader, "course"), line),
-    completed: read_date(cell(reader, "completed"), line),
-    credits: read_credits(cell(reader, "credits"), line),
-    school: read_name(cell(reader, "school"), "the school", line),
-    grade: if reader.names.has("grade") { read_grade(cell(reader, "grade"), line) } else { :blank },
+    code: read_course_code(header.cell(row, "course"), line),
+    completed: read_date(header.cell(row, "completed"), line),
+    credits: read_credits(header.cell(row, "credits"), line),
+    school: read_name(header.cell(row, "school"), "the school", line),
+    grade: read_grade(header.cell(row, "grade"), line),
   }
 }
 
-fn cell(reader: csv.Reader, column: Str) -> Text {
-  unicode.trim(reader.get(column) else panic("every row has the header's columns"))
+// Only the grade's column can be missing, and then it's blank.
+fn Header.cell(self, row: [Text], column: Str) -> Text {
+  at = @keys.find_where(key => key == column) else return ""
+  unicode.trim(row[at])
 }
 
 // With a section number in it, a code would miss its exceptions, and its retakes would count too.

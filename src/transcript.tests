@@ -20,18 +20,33 @@ test "reads a spreadsheet's export, with its columns in any order" {
 
 test "grades are read if there's a column for them, whose heading matches as the others do" {
   rows = "f,A,2024-01-01,3,X\n,B,2024-01-01,3,X\n"
-  expect parse("{each("grade", " GRADE ")},{header}{rows}").map(course => course.grade)
+  expect parse("{each("grade", " GRADE ", "Grade\u{200b}")},{header}{rows}")
+      .map(course => course.grade)
     == [:f, :blank]
-  expect parse("note,{header}{rows}").map(course => course.grade) == [:blank, :blank]
-  expect parse("grade,Grade,{header}") fails Mistake { line: 1, .. }
+  expect parse("note,{header}{rows}") fails Mistake { line: 2, .. }
+  expect parse("note,{header}b{rows}").map(course => course.grade) == [:blank, :blank]
+  expect parse("grade,{each("Grade", "gra\u{ad}de")},{header}") fails Mistake { line: 1, .. }
 }
 
 test "a heading that contains 'grade' is refused, unless there's a grade column too" {
-  heading = each("Final grade", "GRADES", "Grade\u{200b}", "Upgraded", "\"Final\ngrade\"")
+  heading = each("Final grade", "GRADES", "Final gra\u{ad}de", "Upgraded", "\"Final\ngrade\"")
   blank_lines = each(0, 2)
   expect mistake_in("{"\n".repeat(blank_lines)}{heading},{header}")
     .starts_with("{blank_lines + 1}: the header has no 'grade' column, so rename '")
   expect parse("{heading},grade,{header}55,F,A,2024-01-01,3,X\n")[0].grade == :f
+}
+
+test "a column with a failing grade is named as it's seen, or else by its number" {
+  row = "A,2024-01-01,3,X,, w f ,"
+  expect mistake_in("course,completed,credits,school,grade,Final Gra\u{ad}de,\n{row}")
+    .starts_with("2: this row has no grade, but the 'Final Grade' column has WF, which")
+  expect mistake_in("course,completed,credits,school,,,\n{row}")
+    .starts_with("2: this row has no grade, but column 6 has WF, which")
+}
+
+test "several headings may be blank, even if they're spaces or can't be seen" {
+  blank = each("", " ", "\u{200b}")
+  expect parse("course,completed,credits,school,{blank},{blank}\nA,2024-01-01,3,X,a,b").size == 1
 }
 
 test "two words of a heading don't run together into 'grade'" {
