@@ -1015,3 +1015,22 @@ test "a failing grade in another column is refused by its line" with scenarios {
       + "put the row's real grade in a 'grade' column"
   check_run(courses, rules, refusal(1, message))
 }
+
+test "a transfer that's entered under our school is refused by its line" with scenarios {
+  courses = """
+    course,completed,credits,school,grade
+    ACCT 201,2024-05-10,3,Valley State,TR
+    ACCT 202,2024-05-10,3,home college,tr
+    """
+  rules = """
+    certificate: Test
+    school: Home College
+    transfer cap: 3
+    requirement: Accounting
+    credits: 6
+    courses: any ACCT
+    """
+  message = "courses:3: the grade TR marks a transfer, but 'home college' is our own school; "
+    + "give the school where the course was taken"
+  check_run(courses, rules, refusal(1, message))
+}
