@@ -7,11 +7,11 @@ import ./transcript
 
 // The certificate's school is Home, and its transfer cap is 4.
 pub fn case_of(rows: [Str], rules: Str, as_of: Str = "2027-01-06") -> Case {
-  Case {
-    courses: transcript.parse("course,completed,credits,school\n{rows.join("\n")}"),
-    certificate: certificate.parse("certificate: Test\nschool: Home\ntransfer cap: 4\n{rules}"),
-    as_of: Date.parse(as_of) else panic("that isn't a date"),
-  }
+  Case.new(
+    transcript.parse("course,completed,credits,school\n{rows.join("\n")}"),
+    certificate.parse("certificate: Test\nschool: Home\ntransfer cap: 4\n{rules}"),
+    Date.parse(as_of) else panic("that isn't a date"),
+  )
 }
 
 // There are few codes, dates and schools, so that repeats, expiry and the cap often matter.

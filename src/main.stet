@@ -39,7 +39,7 @@ fn run(options: Options) {
     fail Failure.invalid_file("{options.rules.path()}:{e.line}: {e.message}")
   }
 
-  case = plan.Case { courses, certificate: rules, as_of: options.as_of }
+  case = plan.Case.new(courses, rules, options.as_of)
   output = report.render(case, best_plan_with_progress(case))
   io.with_stdout(printer => printer(output)) catch e {
     fail Failure.write_failed("the output is incomplete: {e.text()}")

@@ -10,7 +10,19 @@ import ./search { Progress }
 import ./transcript { Course }
 import ./grades { Grade }
 
-pub data Case { courses: List<Course>, certificate: Certificate, as_of: Date }
+pub type Case {
+  pub readonly courses: List<Course>,
+  pub readonly certificate: Certificate,
+  pub readonly as_of: Date,
+}
+  // A row that the registrar marked as a transfer is held to the cap and the transfer grade.
+  claim every course in @courses {
+    if course.grade == :tr { course.school.key != @certificate.school.key }
+  }
+
+pub fn Case.new(take courses: List<Course>, take certificate: Certificate, as_of: Date) -> Case {
+  Case { courses, certificate, as_of }
+}
 
 // Amounts are in hundredths of a credit.
 pub data Plan {

@@ -1,5 +1,6 @@
 // The example in examples/ shows the rest of the report.
 import random
+import time { Date }
 import ./cases { case_of }
 import ./certificate
 import ./plan { best_plan }
@@ -71,18 +72,18 @@ const names: List<Text> = [
 ]
 
 fn report_with(written: [Text]) -> Text {
-  case = Case {
-    ..case_of([], "requirement: Core\ncredits: 3\ncourses: A"),
-    courses: transcript.parse(
+  case = Case.new(
+    transcript.parse(
       "course,completed,credits,school\n{written[2]},2020-01-01,3,{written[0]}\n"
         + "{written[4]},2020-01-01,1,Home Tech\n{written[6]},2020-01-01,2,Home Tech\n"
     ),
-    certificate: certificate.parse(
+    certificate.parse(
       "certificate: Test\nschool: {written[1]}\ntransfer cap: 0\n"
         + "equivalent: {written[5]}, {written[7]}\n"
         + "requirement: Core\ncredits: 9\ncourses: {written[3]}, ART 2"
     ),
-  }
+    Date.parse("2027-01-06") else panic("that's a date"),
+  )
 
   render(case, best_plan(case))
 }
