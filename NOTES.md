@@ -18,7 +18,7 @@
    twice, or escape an exception, by the dashes, dots, asterisks, underscores or zeros before its number.
 3. A course never counts toward a requirement that doesn't cover it or that excepts it, nor where it
    misses a minimum grade, nor once it has expired, as judged on the adviser's date.
-4. Transfer credit stays within its cap.
+4. Transfer credit stays within its cap. A row with the grade TR and our school is refused.
 5. The credits remaining are just what the allocation leaves unmet.
 6. Every unused course has a reason, and the reason is true.
 7. A line that can't be understood is refused by its number, and never skipped or guessed at. That
@@ -34,6 +34,8 @@
 ## Other rules
 - A transfer counts whole against the cap, so a 4-credit course can't count with 3 of the cap left.
 - Spare credits don't go to a second requirement. A 4-credit course in a 3-credit one loses a credit.
+- A row with TR and our school is refused even if it couldn't count, but only once neither file has
+  another mistake.
 - A code means the same course at every school, so of two rows with one code, only one counts.
 - Codes and schools are free text, with no catalog.
 - A course counts on the day that its time runs out. With a limit of 5 years, a course from

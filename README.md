@@ -53,6 +53,8 @@ MTH 110,2019-06-07,3,Valley State,TR
 - These grades pass: A, B, C and D, each also with + or -, and P, S, CR, TR and a blank.
 - These earn no credit: F, W, WF, WP, I, IP, NP, NC, U and AU. Such a course never counts, uses none
   of the transfer cap, and doesn't keep a repeat or an equivalent from counting.
+- TR marks a transfer, so a row with TR and your own school is refused. Give the school where the course
+  was taken. A transfer that's entered under your school with any other grade is taken as yours.
 
 Grades match whatever their case, spacing or style of dash, and any other is refused by its line.
 For another scale, such as percentages, replace each grade with P if your school gives credit for it,
@@ -248,6 +250,8 @@ These are proved, for all courses, rules and dates:
 - A transfer that misses the transfer grade never counts. If it's completed and passed, missing that
   grade is the only reason given for it.
 - Transfer credit stays within the cap.
+- A row with the grade TR is never taken as your school's. Once both files are read, they're refused
+  just when such a row names your school.
 - What each requirement lacks, and the transfer credits used, are just what the allocation comes to.
 - No requirement is given a course that it could spare.
 - No requirement counts a transfer that unused courses from your school could replace without
@@ -260,8 +264,8 @@ These are proved, for all courses, rules and dates:
 - The final credits remaining lie within every range that the search gives on the way, ends included.
 - The search ends. That printing those ranges never holds it up is only tested.
 
-The claims are on `best_plan` in src/plan.stet, `why_unused` in src/reasons.stet,
-`the_search_ends` in src/proofs/plan.stet, and the types `Equivalents` and `Certificate`.
+The claims are on `best_plan` and `Case.new` in src/plan.stet, `why_unused` in src/reasons.stet,
+`the_search_ends` in src/proofs/plan.stet, and the types `Case`, `Equivalents` and `Certificate`.
 
 The search isn't proved never to crash. Overflow, indexes and its two `panic` lines in src/bound.stet
 are checked on every run, so a bug there would stop the program, and not give a wrong report.

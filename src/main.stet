@@ -4,7 +4,7 @@ import io
 import system
 import time
 import ./certificate
-import ./fields { read_utf8 }
+import ./fields { Mistake, read_utf8 }
 import ./plan
 import ./progress { best_plan_with_progress }
 import ./report
@@ -28,18 +28,16 @@ fn read(file: cli.File) -> List<u8> {
   io.read(file.path()) catch e { fail Failure.read_failed("{e}") }
 }
 
+fn invalid(file: cli.File, mistake: Mistake) -> Failure {
+  :invalid_file("{file.path()}:{mistake.line}: {mistake.message}")
+}
+
 fn run(options: Options) {
   courses_bytes = read(options.courses)
   rules_bytes = read(options.rules)
-  courses = transcript.parse(read_utf8(courses_bytes)) catch e {
-    fail Failure.invalid_file("{options.courses.path()}:{e.line}: {e.message}")
-  }
-
-  rules = certificate.parse(read_utf8(rules_bytes)) catch e {
-    fail Failure.invalid_file("{options.rules.path()}:{e.line}: {e.message}")
-  }
-
-  case = plan.Case.new(courses, rules, options.as_of)
+  courses = transcript.parse(read_utf8(courses_bytes)) catch e { fail invalid(options.courses, e) }
+  rules = certificate.parse(read_utf8(rules_bytes)) catch e { fail invalid(options.rules, e) }
+  case = plan.Case.new(courses, rules, options.as_of) catch e { fail invalid(options.courses, e) }
   output = report.render(case, best_plan_with_progress(case))
   io.with_stdout(printer => printer(output)) catch e {
     fail Failure.write_failed("the output is incomplete: {e.text()}")

@@ -5,6 +5,7 @@ import time { Date }
 import ./allocation { Allocation, Candidate, Problem, assigned, is_in, is_used }
 import ./certificate { Certificate, Requirement }
 import ./equivalents { are_equivalent, on_one_line, share_a_line }
+import ./fields { Mistake }
 import ./preference { prefer_home }
 import ./search { Progress }
 import ./transcript { Course }
@@ -20,7 +21,22 @@ pub type Case {
     if course.grade == :tr { course.school.key != @certificate.school.key }
   }
 
+// A failure gives a line of the transcript.
 pub fn Case.new(take courses: List<Course>, take certificate: Certificate, as_of: Date) -> Case {
+  claim fails == any course in old courses {
+    course.grade == :tr and course.school.key == (old certificate).school.key
+  }
+
+  for course in courses {
+    if course.grade == :tr and course.school.key == certificate.school.key {
+      fail Mistake {
+        line: course.line,
+        message: "the grade TR marks a transfer, but '{course.school.text}' is our own school; "
+          + "give the school where the course was taken",
+      }
+    }
+  }
+
   Case { courses, certificate, as_of }
 }
 

@@ -6,7 +6,14 @@ import ./codes { Code, read_code }
 import ./fields { Credits, Mistake, Name, has_line_break, key_of, read_credits, read_name }
 import ./grades { Grade, find_grade, read_grade }
 
-pub data Course { code: Code, completed: Date, credits: Credits, school: Name, grade: Grade }
+pub data Course {
+  line: Int,
+  code: Code,
+  completed: Date,
+  credits: Credits,
+  school: Name,
+  grade: Grade,
+}
 
 // Each column has a heading, as the adviser sees it, and a key that it's looked up by.
 type Header { headings: List<Text>, keys: List<Text> }
@@ -101,6 +108,7 @@ fn check_quotes(row: [Text], line: Int) {
 
 fn read_course(header: Header, row: [Text], line: Int) -> Course {
   Course {
+    line,
     code: read_course_code(header.cell(row, "course"), line),
     completed: read_date(header.cell(row, "completed"), line),
     credits: read_credits(header.cell(row, "credits"), line),

@@ -134,11 +134,16 @@ def edge_case(seed):
     return Case(courses, requirements, links, credits(), as_of)
 
 
+def passing_grades(course):
+    """A row with the grade TR and our own school would be refused."""
+    return [grade for grade in PASSING if grade != "TR" or is_transfer(course)]
+
+
 def graded_case(seed):
     """A third of the courses earn no credit, and some of those look just like a row that passed."""
     rng = random.Random(seed)
     case = edge_case(seed)
-    passing = {course: rng.choice(PASSING) for course in case.courses}
+    passing = {course: rng.choice(passing_grades(course)) for course in case.courses}
     courses = [
         course._replace(grade=rng.choice(NO_CREDIT) if rng.random() < 1 / 3 else passing[course])
         for course in case.courses

@@ -4,8 +4,8 @@ import itertools
 import random
 import re
 
-from audit import CATALOG_REASONS, LETTERS, PASSING, REASONS, Pattern
-from audit import audit, covers, edge_case, fewest, key, reasons_seen, run
+from audit import CATALOG_REASONS, LETTERS, REASONS, Pattern
+from audit import audit, covers, edge_case, fewest, key, passing_grades, reasons_seen, run
 
 SUBJECTS = ["ACCT", "ACCTG", "POL SCI"]
 NUMBERS = [0, 90, 199, 200, 299, 300, 2010]
@@ -42,7 +42,9 @@ def catalog_case(seed):
     def redrawn(course):
         code = rng.choice([course.code, *rng.sample(catalog, 2)])
         return course._replace(
-            code=respelled(rng, code), family=families.get(code, course.family), grade=rng.choice([*PASSING, "", "F"])
+            code=respelled(rng, code),
+            family=families.get(code, course.family),
+            grade=rng.choice([*passing_grades(course), "", "F"]),
         )
 
     # A row doesn't show its grade, so two that look the same are given the same one.
