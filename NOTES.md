@@ -1,15 +1,7 @@
 # Notes
 
 ## Open questions about the spec
-- **Should one of ours replace a transfer if that leaves more to study?** The ticket says to count
-  ours instead, with no exception, but the spec asks for the fewest credits. The program keeps to the
-  spec, so a 3-credit transfer stays in a 3-credit requirement if all that's unused is 2 credits of ours.
-- **Should an unused transfer come in to help ours replace a larger one?** The program says no, since
-  the ticket only has ours coming in. So a 4-credit transfer may stay, though 2 credits of ours and a
-  2-credit transfer are unused.
-- **Should two requirements trade courses so that both count ours?** Say that transfers X and Y fill
-  one each, and our X and Y are each accepted only by the other. The program keeps the transfers,
-  since the ticket says that courses needn't be moved from one requirement to another.
+None.
 
 ## Rules that must always hold
 1. No allocation that all the rules allow leaves less to study than the one that's shown, just as if
@@ -47,6 +39,8 @@
   a course that it could spare. There's no preference for recent courses or higher grades.
 - A transfer is replaced within its own requirement. So one of ours stays unused while its repeat or
   equivalent counts toward another requirement, even if that one is a transfer.
+- An unused transfer isn't brought in to help ours replace a larger one. So a 4-credit transfer may
+  stay, though 2 credits of ours and a 2-credit transfer are unused.
 - To replace a transfer, one of ours may also take the place of its own smaller repeat or equivalent
   in that requirement. One of ours that's then spare goes too, and may replace a transfer elsewhere.
 - An unused course is told only the first of these, if any applies: it's dated after the adviser's
