@@ -52,7 +52,6 @@ None.
   may be of any length, and in any script's digits.
 - A pattern's subject is refused for the same stray marks as a code. `any course.` isn't `any course`,
   but is for the subject COURSE.
-- The marks between a subject and its number aren't a note, so the rules may list `ACCT - 201`.
 - Only a code's first number loses its zeros and the marks before it. `MATH220-1`, `MATH220-01` and
   `MATH220.1` are three courses.
 - A code without a number keeps its marks. `Internship*` isn't `Internship`, though both fit

@@ -176,6 +176,7 @@ A name that's misread would match nothing, so these are refused in the rules:
   pass as codes, and do nothing,** as in `any ACCT, unless repeated` or `any ACCT, at least a C`.
 - A code with two numbers, as in `A 1 A 2`, or with a word that begins with a mark, as in
   `A 2 (new)`. If that really is one code, write it without the spaces, and it will still match.
+  The marks that a code ignores, as in `ACCT - 201`, aren't refused.
 - A code that ends in a space and a word like `200-299`, `2xx` or `200+`. Write a pattern, or if it
   really is one code, again leave out the spaces. Only those three shapes are refused: two numbers
   with a dash between, a number and two or more x's, and a number and a plus. So `ACCT 20x`,
@@ -191,10 +192,11 @@ Check these names. They look alike, but were taken as different:
   'also BUS 120' in the rules, and 'BUS 120' in the courses
 ```
 
-It leaves out a pair that's in one file together, such as a course and its lab. It checks excepted
-codes too, but never a pattern, and it won't find a typo or an abbreviation. If a report has
-"(transfer)" or "No requirement accepts it" where it shouldn't, check the names. On an `equivalent:`
-line, a typo can let both courses count, and on an `except:` line it can let the course count.
+It leaves out a pair that's in one file together, such as a course and its lab, and a course that the
+same list already covers. It checks excepted codes too, but never a pattern, and it won't find a typo
+or an abbreviation. If a report has "(transfer)" or "No requirement accepts it" where it shouldn't,
+check the names. On an `equivalent:` line, a typo can let both courses count, and on an `except:` line
+it can let the course count.
 
 A course counts whole, toward one requirement. A transfer that counts uses all of its credits from
 the cap, even if its requirement needs fewer. NOTES.md has the other choices that the spec left open.
@@ -272,8 +274,9 @@ are checked on every run, so a bug there would stop the program, and not give a 
 
 These are only tested:
 
-- Reading the two files. That includes refusing bad lines, which codes, patterns or minimum a line
-  holds, which grade a row has, and when two spellings are the same code or school, or look alike.
+- Reading the two files. That includes refusing bad lines, such as a condition in a list, a section
+  number or a failing grade in another column. It also includes which codes, patterns or minimum a
+  line holds, which grade a row has, and when two spellings are the same code or school, or look alike.
 - Whether a code fits a pattern, by its subject and number.
 - Writing the report, with its sums, such as each requirement's "needs" and "has", and the reasons'
   sentences and order. test/audit.py runs the built program on random files and dates. It checks that
