@@ -14,7 +14,8 @@ None.
 5. The credits remaining are just what the allocation leaves unmet.
 6. Every unused course has a reason, and the reason is true.
 7. A line that can't be understood is refused by its number, and never skipped or guessed at. That
-   includes a list with a condition in it, and a row whose code may have a section number.
+   includes a list item with one of the catalog's words that README.md gives, such as `except`, and a
+   row whose code may have a section number.
 8. A course whose grade earns no credit never counts. A row with no grade is refused if an ignored
    column holds just such a grade.
 9. The search has no time limit, and the same files and date give the same report, however long it
