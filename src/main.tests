@@ -16,11 +16,11 @@ fn refusal(exit_code: u8, message: Str) -> CommandResult {
   CommandResult { exit_code, stderr: "credit-mapper: {message}\n" }
 }
 
-fn check_run(courses: Str, rules: Str, expected: CommandResult) {
+fn check_run(courses: Str, rules: Str, expected: CommandResult, as_of: Str = "2027-01-06") {
   with_tool(() => {
     write_file("courses", courses)
     write_file("rules", rules)
-    expect run_command(usual) == expected
+    expect run_command("courses rules --as-of {as_of}") == expected
   })
 }
 
@@ -1033,4 +1033,271 @@ test "a transfer that's entered under our school is refused by its line" with sc
   message = "courses:3: the grade TR marks a transfer, but 'home college' is our own school; "
     + "give the school where the course was taken"
   check_run(courses, rules, refusal(1, message))
+}
+
+test "neither a course nor the cap is wasted on the obvious choice" with scenarios {
+  courses = """
+    course,completed,credits,school
+    ACCT 101,2024-05-10,4,Home College
+    BUS 120,2024-05-10,3,Home College
+    BUS 130,2024-05-10,3,Home College
+    ENG 101,2024-05-10,4,Valley State
+    ENG 102,2024-05-10,2.67,Valley State
+    ENG 103,2024-05-10,3.33,Valley State
+    """
+  rules = """
+    certificate: Test
+    school: Home College
+    transfer cap: 6
+    requirement: Business
+    credits: 6
+    courses: ACCT 101, BUS 120, BUS 130
+    requirement: Accounting
+    credits: 4
+    courses: ACCT 101, BUS 120
+    requirement: Writing
+    credits: 9
+    courses: any ENG
+    """
+  stdout = """
+    Test at Home College, as of 2027-01-07
+    Credits remaining: 3 of 19
+    Transfer credits used: 6 of 6
+
+    Business: met (needs 6, has 6)
+      BUS 120      3 cr  2024-05-10  Home College
+      BUS 130      3 cr  2024-05-10  Home College
+
+    Accounting: met (needs 4, has 4)
+      ACCT 101     4 cr  2024-05-10  Home College
+
+    Writing: 3 remaining (needs 9, has 6)
+      ENG 102   2.67 cr  2024-05-10  Valley State (transfer)
+      ENG 103   3.33 cr  2024-05-10  Valley State (transfer)
+
+    Unused courses:
+      ENG 101      4 cr  2024-05-10  Valley State (transfer)
+        It would bring transfer credits to 10, over the cap of 6.
+
+    """
+  check_run(courses, rules, CommandResult { stdout }, as_of: "2027-01-07")
+}
+
+test "each requirement has its own time limit, which may end in a short month" with scenarios {
+  courses = """
+    course,completed,credits,school
+    CIS 110,2024-02-29,3,Home College
+    CIS 120,2024-02-27,3,Home College
+    CIS 130,2025-08-31,3,Home College
+    CIS 140,2019-06-07,3,Home College
+    CIS 100,2027-02-28,0,Home College
+    """
+  rules = """
+    certificate: Test
+    school: Home College
+    transfer cap: 0
+    requirement: Software
+    credits: 6
+    courses: CIS 100, CIS 110, CIS 120, CIS 140
+    within: 3 years
+    requirement: Networks
+    credits: 3
+    courses: CIS 130
+    within: 18 months
+    requirement: Electives
+    credits: 2
+    courses: CIS 140
+    """
+  stdout = """
+    Test at Home College, as of 2027-02-28
+    Credits remaining: 3 of 11
+    Transfer credits used: 0 of 0
+
+    Software: 3 remaining (needs 6, has 3)
+      CIS 110  3 cr  2024-02-29  Home College
+
+    Networks: met (needs 3, has 3)
+      CIS 130  3 cr  2025-08-31  Home College
+
+    Electives: met (needs 2, has 3)
+      CIS 140  3 cr  2019-06-07  Home College
+
+    Unused courses:
+      CIS 120  3 cr  2024-02-27  Home College
+        Expired for Software after 2027-02-27.
+      CIS 100  0 cr  2027-02-28  Home College
+        It carries no credits.
+
+    """
+  check_run(courses, rules, CommandResult { stdout }, as_of: "2027-02-28")
+}
+
+test "a school, a listed code and an excepted one are each pointed out" with scenarios {
+  courses = """
+    course,completed,credits,school
+    ACCT 101,2024-05-10,3,Home College Online
+    BUS 120,2024-05-10,3,Home College
+    BIO 290 R,2024-05-10,4,Home College
+    """
+  rules = """
+    certificate: Test
+    school: Home College
+    transfer cap: 6
+    requirement: Business
+    credits: 6
+    courses: ACCT 101, also BUS 120
+    requirement: Science
+    credits: 4
+    courses: any BIO
+    except: BIO 290
+    """
+  stdout = """
+    Test at Home College, as of 2027-01-07
+    Credits remaining: 3 of 10
+    Transfer credits used: 3 of 6
+
+    Check these names. They look alike, but were taken as different:
+      'Home College' in the rules, and 'Home College Online' in the courses
+      'also BUS 120' in the rules, and 'BUS 120' in the courses
+      'BIO 290' in the rules, and 'BIO 290 R' in the courses
+
+    Business: 3 remaining (needs 6, has 3)
+      ACCT 101   3 cr  2024-05-10  Home College Online (transfer)
+
+    Science: met (needs 4, has 4)
+      BIO 290 R  4 cr  2024-05-10  Home College
+
+    Unused courses:
+      BUS 120    3 cr  2024-05-10  Home College
+        No requirement accepts it.
+
+    """
+  check_run(courses, rules, CommandResult { stdout }, as_of: "2027-01-07")
+}
+
+test "an excepted range reaches through equivalents, and a listed one avoids that" with scenarios {
+  courses = """
+    course,completed,credits,school
+    MATH 101,2024-05-10,4,Home College
+    MAT 11,2023-05-12,2,Valley State
+    ENG 101,2024-05-10,3,Home College
+    """
+  rules = """
+    certificate: Test
+    school: Home College
+    transfer cap: 6
+    equivalent: MATH 101, MTH 095
+    equivalent: MAT 11, MTH 095
+    equivalent: ENG 101, WRT 090
+    requirement: Electives
+    credits: 3
+    courses: any course
+    except: any course 0-99
+    requirement: College level
+    credits: 4
+    courses: any course 100-999
+    """
+  stdout = """
+    Test at Home College, as of 2027-01-07
+    Credits remaining: 3 of 7
+    Transfer credits used: 0 of 6
+
+    Electives: 3 remaining (needs 3, has 0)
+
+    College level: met (needs 4, has 4)
+      MATH 101  4 cr  2024-05-10  Home College
+
+    Unused courses:
+      MAT 11    2 cr  2023-05-12  Valley State (transfer)
+        Excluded from Electives.
+        An equivalent counts instead: MATH 101 of 2024-05-10.
+      ENG 101   3 cr  2024-05-10  Home College
+        Excluded from Electives.
+        Not needed. Already met: College level.
+
+    """
+  check_run(courses, rules, CommandResult { stdout }, as_of: "2027-01-07")
+}
+
+test "a spreadsheet's export is read, and TR in an ignored column is ours" with scenarios {
+  courses = "\u{feff}School,Result,Credits,COURSE,Completed\r\n"
+    + "Home College,TR,3,ACCT 201,2024-05-10\r\n"
+    + ",,,,\r\n"
+    + "\"Valley, North\",B,3,ACCT 202,2024-05-10\r\n"
+  rules = """
+    # From the catalog
+    certificate: Test
+    school: Home College
+    transfer cap: 0
+
+    Requirement: Accounting
+      credits: 6
+      courses: acct201
+      courses: ACCT 202
+
+    """
+  stdout = """
+    Test at Home College, as of 2027-01-07
+    Credits remaining: 3 of 6
+    Transfer credits used: 0 of 0
+
+    Accounting: 3 remaining (needs 6, has 3)
+      ACCT 201  3 cr  2024-05-10  Home College
+
+    Unused courses:
+      ACCT 202  3 cr  2024-05-10  Valley, North (transfer)
+        It would bring transfer credits to 3, over the cap of 0.
+
+    """
+  check_run(courses, rules.replace("\n", "\r\n"), CommandResult { stdout }, as_of: "2027-01-07")
+}
+
+test "a student with no courses has all of the credits left" with scenarios {
+  courses = """
+    course,completed,credits,school
+    """
+  rules = """
+    certificate: Test
+    school: Home College
+    transfer cap: 6
+    requirement: Accounting
+    credits: 4.5
+    courses: any ACCT
+    """
+  stdout = """
+    Test at Home College, as of 2027-01-07
+    Credits remaining: 4.5 of 4.5
+    Transfer credits used: 0 of 6
+
+    Accounting: 4.5 remaining (needs 4.5, has 0)
+
+    Unused courses: none
+
+    """
+  check_run(courses, rules, CommandResult { stdout }, as_of: "2027-01-07")
+}
+
+test "a mistake in the rules is given before a TR from our school" with scenarios {
+  courses = """
+    course,completed,credits,school,grade
+    ACCT 201,2024-05-10,3,Home College,TR
+    """
+  rules = """
+    certificate: Test
+    school: Home College
+    transfer cap: 6
+    requirement: Accounting
+    credits: 4.5
+    courses: any ACCT
+    within: 5
+    """
+  message = "rules:7: expected an age such as '5 years' or '18 months', but found '5'"
+  check_run(courses, rules, refusal(1, message), as_of: "2027-01-07")
+}
+
+test "a day that the year doesn't have is refused by its option" with scenarios {
+  with_tool(() => {
+    run = run_command("courses rules --as-of 2027-02-29")
+    expect run.exit_code == 2 and run.stdout == "" and run.stderr.contains("--as-of")
+  })
 }
