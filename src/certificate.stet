@@ -3,7 +3,7 @@ import unicode
 import ./codes { Code, read_code, without_joining_marks }
 import ./equivalents { Equivalents }
 import ./fields {
-  Credits, Mistake, Name, has_line_break, has_stray_mark, key_of, read_credits, read_name,
+  Credits, Mistake, Name, has_line_break, has_stray_mark, key_of, read_credits, read_name, visible,
   word_keys,
 }
 import ./grades { Minimum, parse_minimum }
@@ -276,9 +276,7 @@ fn condition_word(item: Str) -> Text? {
 
 // Two numbers suggest a missing comma, and a word that begins with a mark suggests a note.
 fn is_one_code(text: Str) -> Bool {
-  words = unicode.words(text)
-    .map(word => word.char_list().filter(char => not unicode.is_default_ignorable(char)))
-    .filter(word => not word.is_empty())
+  words = unicode.words(visible(text)).map(word => word.char_list())
   not has_stray_mark(text)
     and words.all(word => is_letter_or_digit(word[0]))
     and words.count(word => word.any(char => unicode.is_digit(char))) <= 1

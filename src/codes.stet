@@ -6,6 +6,11 @@ import ./fields { key_of, read_name, word_keys }
 // marks between the subject and the number, and the number's leading zeros.
 pub type Code { pub readonly text: Text, pub readonly key: Text }
 
+// A code's number may be too long for an Int. With no leading zeros, the longer of two is larger.
+pub type Number { length: Size, digits: List<Int> }
+
+Number is Ordered
+
 // `what` is for the message.
 pub fn read_code(text: Str, what: Str, line: Int) -> Code {
   name = read_name(text, what, line)
@@ -13,15 +18,34 @@ pub fn read_code(text: Str, what: Str, line: Int) -> Code {
 }
 
 fn code_key(name_key: Str) -> Text {
-  (digits, suffix) = unicode.split_prefix_where(split_at_number(name_key).1, unicode.is_digit)
-  if digits.is_empty() { return name_key }
-  number = unicode.split_prefix_where(digits, char => unicode.digit_value(char) == 0).1
-  "{subject_of(name_key)}{if number.is_empty() { "0" } else { number }}{suffix}"
+  (digits, suffix) = digits_and_suffix(name_key) else return name_key
+  "{subject_of(name_key)}{digits}{suffix}"
 }
 
 // All of a key that precedes its first digit, without its final marks.
 pub fn subject_of(key: Str) -> Str {
   unicode.split_suffix_where(split_at_number(key).0, is_joining_mark).0
+}
+
+// The value of a key's first run of digits, whatever their script.
+pub fn number_of(key: Str) -> Number? {
+  (written, _) = try digits_and_suffix(key)
+  var digits = List<Int>()
+  digits.reserve(written.size)
+  for char in written.chars {
+    digits.push(unicode.digit_value(char) else panic("it's a digit"))
+  }
+
+  Number { length: digits.size, digits }
+}
+
+// A key's first run of digits, without its leading zeros, and all that follows that run. This and
+// `split_at_number` are inline, since they run for each pattern and each course.
+inline fn digits_and_suffix(key: Str) -> (Str, Str)? {
+  (run, suffix) = unicode.split_prefix_where(split_at_number(key).1, unicode.is_digit)
+  if run.is_empty() { return none }
+  digits = unicode.split_prefix_where(run, char => unicode.digit_value(char) == 0).1
+  (if digits.is_empty() { "0" } else { digits }, suffix)
 }
 
 // A code as it was written, but for the marks between its subject and its number. So "ACCT - 201"
@@ -45,7 +69,7 @@ pub fn Code.may_have_section(self) -> Bool {
   numbers.has(' ') or numbers.char_list().any(is_joining_mark)
 }
 
-fn split_at_number(text: Str) -> (Str, Str) {
+inline fn split_at_number(text: Str) -> (Str, Str) {
   unicode.split_prefix_where(text, char => not unicode.is_digit(char))
 }
 

@@ -47,14 +47,20 @@ pub fn read_key(text: Str, what: Str, line: Int) -> Text {
 // A key ignores case, spaces, characters that can't be seen, and the style of a quote or a dash.
 // So "MATH 101" is "math101".
 pub fn key_of(text: Str) -> Text {
-  var visible = ""
+  var typed = ""
+  typed.reserve(text.size)
   for char in text.chars {
-    if not char.is_space() and not unicode.is_default_ignorable(char) {
-      visible.push_char(keyboard_form(char))
-    }
+    if not char.is_space() { typed.push_char(keyboard_form(char)) }
   }
 
-  unicode.name_key(visible)
+  unicode.name_key(visible(typed))
+}
+
+// The text without the characters that can't be seen, such as a soft hyphen.
+pub fn visible(take text: Text) -> Text {
+  // Hardly any name has one, so most needn't be copied.
+  if text.is_ascii() or not text.chars.any(unicode.is_default_ignorable) { return text }
+  unicode.split_where(text, unicode.is_default_ignorable).join("")
 }
 
 // The key of each word that can be seen.
@@ -72,7 +78,7 @@ table keyboard_form(char: Char) -> Char {
 
 // An editor may show a new line at any of these, so what follows mustn't pass for more of this one.
 pub fn has_line_break(text: Str) -> Bool {
-  text.char_list().any(char => char is '\n'..='\r' | '\u{85}' | '\u{2028}' | '\u{2029}')
+  text.chars.any(char => char is '\n'..='\r' | '\u{85}' | '\u{2028}' | '\u{2029}')
 }
 
 // Other formats use these to separate items, or to begin a comment.

@@ -1,6 +1,6 @@
 // Patterns such as `any ACCT 200-299`, which pick courses out by their codes' subjects and numbers.
 import unicode
-import ./codes { subject_of }
+import ./codes { Number, number_of, subject_of }
 import ./fields { Mistake, has_stray_mark, word_keys }
 
 // A part that's none fits every code.
@@ -8,31 +8,11 @@ pub type Pattern { subject: Text?, range: Range? }
 
 type Range { low: Number, high: Number }
 
-// A code's number may be too long for an Int. With no leading zeros, the longer of two is larger.
-type Number { length: Size, digits: List<Int> }
-
-Number is Ordered
-
 // `code` is a code's key.
 pub fn Pattern.fits(self, code: Str) -> Bool {
   if @subject is some(subject) and subject != subject_of(code) { return false }
   range = @range else return true
-  number_in(code) is some(number) and range.low <= number <= range.high
-}
-
-// The first run of digits.
-fn number_in(code: Str) -> Number? {
-  var digits = List<Int>(), has_begun = false
-  for char in code.chars {
-    if unicode.digit_value(char) is some(digit) {
-      has_begun = true
-      if digit > 0 or not digits.is_empty() { digits.push(digit) }
-    } else if has_begun {
-      break
-    }
-  }
-
-  if has_begun { Number { length: digits.size, digits } } else { none }
+  number_of(code) is some(number) and range.low <= number <= range.high
 }
 
 pub fn is_pattern(item: Str) -> Bool { word_keys(item) is ["any", ..] }
@@ -85,5 +65,5 @@ fn parse_range(word: Str) -> Range? {
 }
 
 fn parse_number(text: Str) -> Number? {
-  if text.char_list().all(char => unicode.is_digit(char)) { number_in(text) } else { none }
+  if text.char_list().all(char => unicode.is_digit(char)) { number_of(text) } else { none }
 }

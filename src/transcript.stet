@@ -3,7 +3,7 @@ import csv
 import time { Date }
 import unicode
 import ./codes { Code, read_code }
-import ./fields { Credits, Mistake, Name, has_line_break, key_of, read_credits, read_name }
+import ./fields { Credits, Mistake, Name, has_line_break, key_of, read_credits, read_name, visible }
 import ./grades { Grade, find_grade, read_grade }
 
 pub data Course {
@@ -72,10 +72,6 @@ fn read_header(names: [Text], line: Size) -> Header {
   }
 
   Header { headings, keys }
-}
-
-fn visible(text: Str) -> Text {
-  unicode.split_where(text, unicode.is_default_ignorable).join("")
 }
 
 // A row with no grade is taken as passed, but its grade may be under another heading.
