@@ -1,13 +1,14 @@
 // A certificate's rules, and the reader for their file of `label: value` lines.
 import unicode
-import ./codes { Code, read_code, without_joining_marks }
+import ./codes { Code }
 import ./equivalents { Equivalents }
 import ./fields {
-  Credits, Mistake, Name, has_line_break, has_stray_mark, key_of, read_credits, read_name, visible,
-  word_keys,
+  Credits, Mistake, Name, has_line_break, has_stray_mark, is_letter_or_digit, read_credits,
+  read_name,
 }
 import ./grades { Minimum, parse_minimum }
-import ./patterns { Pattern, is_pattern, looks_like_range, read_pattern }
+import ./listed_codes { read_listed_code }
+import ./patterns { Pattern, is_pattern, read_pattern }
 import ./selection { Selection }
 
 pub type Certificate {
@@ -150,8 +151,6 @@ fn has_comment(value: Str) -> Bool {
   false
 }
 
-fn is_letter_or_digit(char: Char) -> Bool { unicode.is_letter(char) or unicode.is_digit(char) }
-
 fn read_requirement(section: Section, equivalents: Equivalents) -> Requirement {
   claim if succeeds { result.agrees_with(equivalents) }
 
@@ -175,7 +174,7 @@ fn read_selection(entries: [Entry], equivalents: Equivalents) -> Selection {
       if is_pattern(item) {
         patterns.push(read_pattern(item, entry.line))
       } else {
-        codes.push(entry.code(item))
+        codes.push(read_listed_code(item, entry.line))
       }
     }
   }
@@ -235,51 +234,7 @@ fn Entry.equivalent_codes(self) -> List<Code> {
     fail @mistake("an 'equivalent:' line takes only codes, but found the pattern '{pattern}'")
   }
 
-  @items().map(item => @code(item))
-}
-
-fn Entry.code(self, text: Str) -> Code {
-  code = read_code(text, "a course in this list", @line)
-  advice = "; if that really is one code, write it without spaces"
-  if condition_word(code.text) is some(word) {
-    message = "'{code.text}' has the word '{word}', so it isn't a course; "
-      + "put a condition on its own 'except:', 'minimum grade:' or 'within:' line, "
-      + "write a whole subject like 'any ACCT', and put only commas between courses"
-    fail @mistake(if condition_word(code.key) is none { message + advice } else { message })
-  }
-
-  plain = without_joining_marks(code.text)
-  if looks_like_range(plain) {
-    fail @mistake(
-      "a range of courses is written like 'any ACCT 200-299', on a 'courses:' or 'except:' line, "
-        + "but found '{code.text}'{advice}"
-    )
-  }
-
-  if not is_one_code(plain) {
-    message = "expected one course between commas, but found '{code.text}'"
-    fail @mistake(if is_one_code(key_of(plain)) { message + advice } else { message })
-  }
-
-  code
-}
-
-// Catalogs word their conditions with these. Taken as a code, a condition would do nothing.
-const condition_words: List<Text> = [
-  "all", "and", "any", "but", "except", "excluding", "grade", "minimum", "not", "or", "than",
-  "with", "within", "years",
-]
-
-fn condition_word(item: Str) -> Text? {
-  word_keys(item.replace(":", " ")).first_where(word => condition_words.has(word))
-}
-
-// Two numbers suggest a missing comma, and a word that begins with a mark suggests a note.
-fn is_one_code(text: Str) -> Bool {
-  words = unicode.words(visible(text)).map(word => word.char_list())
-  not has_stray_mark(text)
-    and words.all(word => is_letter_or_digit(word[0]))
-    and words.count(word => word.any(char => unicode.is_digit(char))) <= 1
+  @items().map(item => read_listed_code(item, @line))
 }
 
 fn Entry.months(self) -> Months {

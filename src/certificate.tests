@@ -1,4 +1,5 @@
 import random
+import ./codes { read_code }
 
 const top = "certificate: Books\nschool: Home\ntransfer cap: 6\n"
 const core = "requirement: Core\ncredits: 3\ncourses: A\n"

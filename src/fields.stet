@@ -84,6 +84,8 @@ pub fn has_line_break(text: Str) -> Bool {
 // Other formats use these to separate items, or to begin a comment.
 pub fn has_stray_mark(text: Str) -> Bool { [";", "|", "//"].any(mark => text.contains(mark)) }
 
+pub fn is_letter_or_digit(char: Char) -> Bool { unicode.is_letter(char) or unicode.is_digit(char) }
+
 expect read_credits("2.67", 1).units == 267
 expect read_credits(each("", "-1", "2.667", "three", "100000.01"), 7) fails Mistake { line: 7, .. }
 expect read_name(" Math\u{a0} 101 ", "it", 1) == Name { text: "Math 101", key: "math101" }

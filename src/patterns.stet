@@ -31,17 +31,6 @@ pub fn read_pattern(item: Str, line: Int) -> Pattern {
   pattern
 }
 
-// Whether the item ends in a space and a word like "200-299", "2xx" or "200+". Taken as one code,
-// it would match nothing. A single x, as in "101X", is an ordinary suffix.
-pub fn looks_like_range(item: Str) -> Bool {
-  words = word_keys(item)
-  if words.size < 2 { return false }
-  last = words[words.size - 1]
-  (digits, rest) = unicode.split_prefix_where(last, char => unicode.is_digit(char))
-  is_wildcard = rest.size >= 2 and rest.bytes.all(byte => byte == 'x')
-  parse_range(last) is not none or (not digits.is_empty() and (is_wildcard or rest == "+"))
-}
-
 fn parse_pattern(item: Str) -> Pattern? {
   words = word_keys(item)
   if words is not ["any", _] | ["any", _, _] or not is_subject(words[1]) { return none }
@@ -58,6 +47,8 @@ fn is_subject(word: Str) -> Bool {
     and not chars.any(char => unicode.is_digit(char))
     and not has_stray_mark(word)
 }
+
+pub fn is_range(word: Str) -> Bool { parse_range(word) is not none }
 
 fn parse_range(word: Str) -> Range? {
   (low, high) = word.cut('-')
