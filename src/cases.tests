@@ -1,15 +1,15 @@
 // Builds cases for tests from the text of their files.
 import random
 import time { Date }
-import ./certificate
 import ./plan { Case }
+import ./rules_file
 import ./transcript
 
 // The certificate's school is Home, and its transfer cap is 4.
 pub fn case_of(rows: [Str], rules: Str, as_of: Str = "2027-01-06") -> Case {
   Case.new(
     transcript.parse("course,completed,credits,school\n{rows.join("\n")}"),
-    certificate.parse("certificate: Test\nschool: Home\ntransfer cap: 4\n{rules}"),
+    rules_file.parse("certificate: Test\nschool: Home\ntransfer cap: 4\n{rules}"),
     Date.parse(as_of) else panic("that isn't a date"),
   )
 }

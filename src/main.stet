@@ -3,11 +3,11 @@ import cli
 import io
 import system
 import time
-import ./certificate
 import ./fields { Mistake, read_utf8 }
 import ./plan
 import ./progress { best_plan_with_progress }
 import ./report
+import ./rules_file
 import ./transcript
 
 // Assigns a student's past courses to a certificate's requirements, so that the least study
@@ -36,7 +36,7 @@ fn run(options: Options) {
   courses_bytes = read(options.courses)
   rules_bytes = read(options.rules)
   courses = transcript.parse(read_utf8(courses_bytes)) catch e { fail invalid(options.courses, e) }
-  rules = certificate.parse(read_utf8(rules_bytes)) catch e { fail invalid(options.rules, e) }
+  rules = rules_file.parse(read_utf8(rules_bytes)) catch e { fail invalid(options.rules, e) }
   case = plan.Case.new(courses, rules, options.as_of) catch e { fail invalid(options.courses, e) }
   output = report.render(case, best_plan_with_progress(case))
   io.with_stdout(printer => printer(output)) catch e {

@@ -2,8 +2,8 @@
 import random
 import time { Date }
 import ./cases { case_of }
-import ./certificate
 import ./plan { best_plan }
+import ./rules_file
 import ./transcript
 
 fn report_for(rows: [Str]) -> Text {
@@ -77,7 +77,7 @@ fn report_with(written: [Text]) -> Text {
       "course,completed,credits,school\n{written[2]},2020-01-01,3,{written[0]}\n"
         + "{written[4]},2020-01-01,1,Home Tech\n{written[6]},2020-01-01,2,Home Tech\n"
     ),
-    certificate.parse(
+    rules_file.parse(
       "certificate: Test\nschool: {written[1]}\ntransfer cap: 0\n"
         + "equivalent: {written[5]}, {written[7]}\n"
         + "requirement: Core\ncredits: 9\ncourses: {written[3]}, ART 2"
