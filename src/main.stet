@@ -37,7 +37,8 @@ fn run(options: Options) {
   rules_bytes = read(options.rules)
   courses = transcript.parse(read_utf8(courses_bytes)) catch e { fail invalid(options.courses, e) }
   rules = rules_file.parse(read_utf8(rules_bytes)) catch e { fail invalid(options.rules, e) }
-  case = plan.Case.new(courses, rules, options.as_of) catch e { fail invalid(options.courses, e) }
+  transcript.check_transfers(courses, rules.school) catch e { fail invalid(options.courses, e) }
+  case = plan.Case.new(courses, rules, options.as_of)
   output = report.render(case, best_plan_with_progress(case))
   io.with_stdout(printer => printer(output)) catch e {
     fail Failure.write_failed("the output is incomplete: {e.text()}")

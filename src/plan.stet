@@ -5,10 +5,9 @@ import time { Date }
 import ./allocation { Allocation, Candidate, Problem, assigned, is_in, is_used }
 import ./certificate { Certificate, Requirement }
 import ./equivalents { are_equivalent, on_one_line, share_a_line }
-import ./fields { Mistake }
 import ./preference { prefer_home }
 import ./search { Progress }
-import ./transcript { Course }
+import ./transcript { Course, has_own_transfer }
 import ./grades { Grade }
 
 pub type Case {
@@ -17,25 +16,10 @@ pub type Case {
   pub readonly as_of: Date,
 }
   // A row that the registrar marked as a transfer is held to the cap and the transfer grade.
-  claim every course in @courses {
-    if course.grade == :tr { course.school.key != @certificate.school.key }
-  }
+  claim not has_own_transfer(@courses, @certificate.school)
 
-// A failure gives a line of the transcript.
 pub fn Case.new(take courses: List<Course>, take certificate: Certificate, as_of: Date) -> Case {
-  claim fails == any course in old courses {
-    course.grade == :tr and course.school.key == (old certificate).school.key
-  }
-
-  for course in courses {
-    if course.grade == :tr and course.school.key == certificate.school.key {
-      fail Mistake {
-        line: course.line,
-        message: "the grade TR marks a transfer, but '{course.school.text}' is our own school; "
-          + "give the school where the course was taken",
-      }
-    }
-  }
+  proved require not has_own_transfer(courses, certificate.school)
 
   Case { courses, certificate, as_of }
 }

@@ -1,6 +1,5 @@
 import ./cases { case_of }
 import ./rules_file
-import ./transcript
 
 const core = "requirement: Core\ncredits: 9\ncourses: A, B, C\n"
 
@@ -64,16 +63,6 @@ test "a school's marks and zeros matter, though a code's don't" {
   rules = rules_file.parse("certificate: Test\nschool: District 5\ntransfer cap: 0\n{core}")
   row = "A,2020-01-01,3,{each("District-5", "District 05")}"
   expect best_plan(Case { ..case_of([row], core), certificate: rules }).allocation == [none]
-}
-
-test "a TR from our school is refused by its row's first line, even if it couldn't count" {
-  usual = case_of([], core)
-  row = "{each("A,2020-01-01,3", "Z,2030-01-01,0")},{each("Home", " ho me")},{each("TR", "t r")},"
-  courses = transcript.parse(
-    "course,completed,credits,school,grade,note\n"
-      + "B,2020-01-01,3,Away,TR,\"two\nlines\"\n\n{row}\"two\nmore\"\n"
-  )
-  expect Case.new(courses, usual.certificate, usual.as_of) fails Mistake { line: 5, .. }
 }
 
 test "a code that's pasted with another kind of hyphen is the same code" {

@@ -26,6 +26,26 @@ pub fn parse(text: Str) -> List<Course> {
   }
 }
 
+// Whether a row that the registrar marked as a transfer gives our own school.
+pub spec fn has_own_transfer(courses: [Course], our_school: Name) -> Bool {
+  any course in courses { course.grade == :tr and course.school.key == our_school.key }
+}
+
+// Such a row would escape the cap. `parse` can't refuse it, since only the rules name our school.
+pub fn check_transfers(courses: [Course], our_school: Name) {
+  claim fails == has_own_transfer(courses, our_school)
+
+  for course in courses {
+    if course.grade == :tr and course.school.key == our_school.key {
+      fail Mistake {
+        line: course.line,
+        message: "the grade TR marks a transfer, but '{course.school.text}' is our own school; "
+          + "give the school where the course was taken",
+      }
+    }
+  }
+}
+
 // `named_reader` won't do, since it compares the headings with their invisible characters.
 fn read_rows(text: Str) -> List<Course> {
   var reader = csv.reader(text, ','), courses = List<Course>()

@@ -69,6 +69,15 @@ test "a mistake is refused with its line" {
   expect parse("course,completed,credits,school,Credits\n") fails Mistake { line: 1, .. }
 }
 
+test "a TR from our school is refused by its row's first line, even if it couldn't count" {
+  row = "{each("A,2020-01-01,3", "Z,2030-01-01,0")},{each("Home", " ho me")},{each("TR", "t r")},"
+  courses = parse(
+    "course,completed,credits,school,grade,note\n"
+      + "B,2020-01-01,3,Away,TR,\"two\nlines\"\n\n{row}\"two\nmore\"\n"
+  )
+  expect check_transfers(courses, read_name("Home", "it", 1)) fails Mistake { line: 5, .. }
+}
+
 test "stray quotes can't make two rows into one name" {
   expect mistake_in("{header}A,2024-01-01,3,\"X\nB,2024-01-01,3,X\"\n")
     == "2: the school has a line break in it"
