@@ -5,13 +5,25 @@ import ./plan { Case }
 import ./rules_file
 import ./transcript
 
-// The certificate's school is Home, and its transfer cap is 4.
-pub fn case_of(rows: [Str], rules: Str, as_of: Str = "2027-01-06") -> Case {
-  Case.new(
-    transcript.parse("course,completed,credits,school\n{rows.join("\n")}"),
-    rules_file.parse("certificate: Test\nschool: Home\ntransfer cap: 4\n{rules}"),
-    Date.parse(as_of) else panic("that isn't a date"),
-  )
+// A row has a course's code, date, credits and school, and then its grade if `has_grades` is true.
+// `rules` is what follows the lines that every certificate has.
+pub fn case_of(
+  rows: [Str],
+  rules: Str,
+  as_of: Str = "2027-01-06",
+  school: Str = "Home",
+  cap: Int = 4,
+  has_grades: Bool = false,
+) -> Case {
+  header = "course,completed,credits,school{if has_grades { ",grade" } else { "" }}"
+  courses = transcript.parse("{header}\n{rows.join("\n")}")
+  certificate = rules_file.parse("{rules_head(school, cap)}{rules}")
+  transcript.check_transfers(courses, certificate.school)
+  Case.new(courses, certificate, Date.parse(as_of) else panic("that isn't a date"))
+}
+
+pub fn rules_head(school: Str, cap: Int) -> Text {
+  "certificate: Test\nschool: {school}\ntransfer cap: {cap}\n"
 }
 
 // There are few codes, dates and schools, so that repeats, expiry and the cap often matter.

@@ -1,5 +1,4 @@
 import ./cases { case_of }
-import ./rules_file
 
 const core = "requirement: Core\ncredits: 9\ncourses: A, B, C\n"
 
@@ -54,15 +53,13 @@ test "a transfer uses all of its credits from the cap" {
 }
 
 test "a course from home isn't a transfer because an editor curled an apostrophe" {
-  rules = rules_file.parse("certificate: Test\nschool: St. Mary’s\ntransfer cap: 0\n{core}")
-  case = Case { ..case_of(["A,2020-01-01,3,St. Mary's"], core), certificate: rules }
+  case = case_of(["A,2020-01-01,3,St. Mary's"], core, school: "St. Mary’s", cap: 0)
   expect best_plan(case) == Plan { allocation: [0], lacking: [600], transferred: 0 }
 }
 
 test "a school's marks and zeros matter, though a code's don't" {
-  rules = rules_file.parse("certificate: Test\nschool: District 5\ntransfer cap: 0\n{core}")
   row = "A,2020-01-01,3,{each("District-5", "District 05")}"
-  expect best_plan(Case { ..case_of([row], core), certificate: rules }).allocation == [none]
+  expect best_plan(case_of([row], core, school: "District 5", cap: 0)).allocation == [none]
 }
 
 test "a code that's pasted with another kind of hyphen is the same code" {

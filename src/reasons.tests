@@ -5,8 +5,8 @@ const core = "requirement: Core\ncredits: 6\ncourses: A, B, C\nwithin: 5 years\n
 const other = "requirement: Other\ncredits: 1\ncourses: A, D\n"
 
 // Explains the first course, which has to be unused.
-fn explain(rows: [Str], rules: Str = core) -> List<Reason> {
-  case = case_of(rows, rules)
+fn explain(rows: [Str], rules: Str = core, has_grades: Bool = false) -> List<Reason> {
+  case = case_of(rows, rules, has_grades: has_grades)
   plan = best_plan(case)
   if plan.allocation[0] is not none { panic("the first course was used") }
   why_unused(case, plan, 0)
@@ -22,6 +22,13 @@ test "each reason" {
   expect explain(["A,2026-01-01,3,Home", "A,2025-01-01,4,Home"]) == [:equivalent_counts(1)]
   expect explain(["A,2026-01-01,1,Home", "B,2026-01-01,6,Home"]) == [:already_met([0])]
   expect explain(["A,2026-01-01,2,Away", "B,2026-01-01,3,Away"]) == [:over_cap]
+}
+
+test "each reason that a grade gives" {
+  rules = "transfer grade: B\n{core}minimum grade: C"
+  expect explain(["A,2026-01-01,3,Away,F"], rules, has_grades: true) == [:not_passed]
+  expect explain(["A,2026-01-01,3,Away,D"], rules, has_grades: true) == [:below_transfer_grade(:b)]
+  expect explain(["A,2026-01-01,3,Home,D"], rules, has_grades: true) == [:below_minimum(0, :c)]
 }
 
 test "the cap is only blamed when nothing else is in the way" {

@@ -1,10 +1,7 @@
 // The example in examples/ shows the rest of the report.
 import random
-import time { Date }
 import ./cases { case_of }
 import ./plan { best_plan }
-import ./rules_file
-import ./transcript
 
 fn report_for(rows: [Str]) -> Text {
   case = case_of(rows, "requirement: Core\ncredits: 3\ncourses: A, B, C")
@@ -72,19 +69,14 @@ const names: List<Text> = [
 ]
 
 fn report_with(written: [Text]) -> Text {
-  case = Case.new(
-    transcript.parse(
-      "course,completed,credits,school\n{written[2]},2020-01-01,3,{written[0]}\n"
-        + "{written[4]},2020-01-01,1,Home Tech\n{written[6]},2020-01-01,2,Home Tech\n"
-    ),
-    rules_file.parse(
-      "certificate: Test\nschool: {written[1]}\ntransfer cap: 0\n"
-        + "equivalent: {written[5]}, {written[7]}\n"
-        + "requirement: Core\ncredits: 9\ncourses: {written[3]}, ART 2"
-    ),
-    Date.parse("2027-01-06") else panic("that's a date"),
-  )
-
+  rows = [
+    "{written[2]},2020-01-01,3,{written[0]}",
+    "{written[4]},2020-01-01,1,Home Tech",
+    "{written[6]},2020-01-01,2,Home Tech",
+  ]
+  rules = "equivalent: {written[5]}, {written[7]}\n"
+    + "requirement: Core\ncredits: 9\ncourses: {written[3]}, ART 2"
+  case = case_of(rows.map(row => row[..]), rules, school: written[1], cap: 0)
   render(case, best_plan(case))
 }
 
