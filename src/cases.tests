@@ -1,7 +1,7 @@
 // Builds cases for tests from the text of their files.
 import random
 import time { Date }
-import ./plan { Case }
+import ./case { Case }
 import ./rules_file
 import ./transcript
 

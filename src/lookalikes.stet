@@ -1,7 +1,7 @@
 // Finds names in the two files that don't match, but may have been meant to. Names are free text,
 // so only the adviser can tell "see BIO 101", which is a slip, from "BIO 101 L", which is a course.
 import unicode
-import ./plan { Case }
+import ./case { Case }
 import ./selection { Selection }
 
 pub data Lookalike { in_rules: Text, in_courses: Text }

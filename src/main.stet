@@ -3,8 +3,8 @@ import cli
 import io
 import system
 import time
+import ./case { Case }
 import ./fields { Mistake, read_utf8 }
-import ./plan
 import ./progress { best_plan_with_progress }
 import ./report
 import ./rules_file
@@ -38,7 +38,7 @@ fn run(options: Options) {
   courses = transcript.parse(read_utf8(courses_bytes)) catch e { fail invalid(options.courses, e) }
   rules = rules_file.parse(read_utf8(rules_bytes)) catch e { fail invalid(options.rules, e) }
   transcript.check_transfers(courses, rules.school) catch e { fail invalid(options.courses, e) }
-  case = plan.Case.new(courses, rules, options.as_of)
+  case = Case.new(courses, rules, options.as_of)
   output = report.render(case, best_plan_with_progress(case))
   io.with_stdout(printer => printer(output)) catch e {
     fail Failure.write_failed("the output is incomplete: {e.text()}")

@@ -4,9 +4,11 @@ import cores
 import exec { Exec }
 import net { Net }
 import tasks { Notify }
+import ./case { Case }
 import ./fields { amount }
-import ./plan { Case, Plan, best_plan }
+import ./plan { Plan, best_plan }
 import ./search { Progress }
+import ./specs
 
 type Stage = starting | searching(low: Int, high: Int) | finished
 type Latest { stage: Stage = :starting }
@@ -28,7 +30,7 @@ const first_pause = 5s
 const later_pause = 30s
 
 pub fn best_plan_with_progress(case: Case) -> Plan {
-  claim case.is_best(result)
+  claim specs.is_best(case, result)
 
   with Status = Latest {}, Announcer = cores.Crew<Notify>.new(1) {
     cores.with_threads(
@@ -37,7 +39,7 @@ pub fn best_plan_with_progress(case: Case) -> Plan {
         ended = Notify.new()
         _ = Announcer.start(ended)  // If there's no thread to be had, only the lines are lost.
         found = with Progress = ToStatus {} { best_plan(case) }
-        prove case.is_best(found)
+        prove specs.is_best(case, found)
         finish(ended)
         found
       },

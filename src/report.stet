@@ -1,15 +1,17 @@
 // Writes a plan out for the adviser.
 import printf
 import unicode
+import ./case { Case }
 import ./fields { amount }
 import ./grades { Grade }
 import ./lookalikes { find_lookalikes }
-import ./plan { Case, Plan }
+import ./plan { Plan }
 import ./reasons { Reason, why_unused }
+import ./specs
 import ./transcript { Course }
 
 pub fn render(case: Case, plan: Plan) -> Text {
-  proved require case.is_best(plan)
+  proved require specs.is_best(case, plan)
 
   rules = case.certificate
   required = rules.requirements.sum(requirement => requirement.credits.units)
@@ -75,7 +77,7 @@ fn requirement_lines(case: Case, plan: Plan, at: Size, rows: [Text]) -> List<Tex
 }
 
 fn unused_lines(case: Case, plan: Plan, rows: [Text]) -> List<Text> {
-  proved require case.is_best(plan)
+  proved require specs.is_best(case, plan)
 
   if not plan.allocation.any(place => place is none) { return ["Unused courses: none"] }
 

@@ -6,17 +6,17 @@ spec fn are_candidates(case: Case, candidates: [Candidate]) -> Bool {
   candidates.size <= case.courses.size
     and every at, candidate in candidates {
       candidate.credits == case.courses[at].credits.units
-        and candidate.is_transfer == (case.courses[at].school.key != case.certificate.school.key)
+        and candidate.is_transfer == specs.is_transfer(case, case.courses[at])
         and candidate.group <= at
         and candidate.fits.size == requirements.size
         and every place, fits in candidate.fits {
-          fits == case.may_count(requirements[place], case.courses[at])
+          fits == specs.can_fill(case, requirements[place], case.courses[at])
         }
     }
     and every a in 0..candidates.size {
       every b in 0..candidates.size {
         (candidates[a].group == candidates[b].group)
-          == case.are_alike(case.courses[a], case.courses[b])
+          == specs.are_alike(case, case.courses[a], case.courses[b])
       }
     }
 }
@@ -31,13 +31,13 @@ proof fn same_rules(case: Case, candidates: [Candidate], problem: Problem, place
     need == case.certificate.requirements[at].credits.units
   }
 
-  claim if problem.allows(candidates, places) { case.is_lawful(places) }
-  claim if case.is_lawful(places) { problem.allows(candidates, places) }
+  claim if problem.allows(candidates, places) { specs.is_lawful(case, places) }
+  claim if specs.is_lawful(case, places) { problem.allows(candidates, places) }
   claim every at in 0..problem.needs.size {
-    allocation.credits_in(candidates, places, at) == case.earned(places, at)
+    allocation.credits_in(candidates, places, at) == specs.earned(case, places, at)
   }
 
-  claim problem.remaining(candidates, places) == case.remaining(places)
+  claim problem.remaining(candidates, places) == specs.remaining(case, places)
 }
 
 // `best_plan` can't claim this itself, since the program's provider of Progress takes a lock. But
