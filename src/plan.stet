@@ -18,6 +18,42 @@ pub data Plan {
 pub fn best_plan(case: Case) -> Plan {
   claim specs.is_lawful(case, result.allocation)
 
+  // The totals are what the allocation comes to.
+  claim result.transferred == specs.transfer_total(case, result.allocation)
+  claim result.lacking.size == case.certificate.requirements.size
+  claim every at, lacking in result.lacking { lacking == specs.unmet(case, result.allocation, at) }
+
+  // The student is never told to study more than some lawful allocation would leave.
+  claim every rival: Allocation {
+    if specs.is_lawful(case, rival) { result.lacking.sum() <= specs.remaining(case, rival) }
+  }
+
+  // The adviser is never given a range that the final credits remaining fall outside.
+  claim every Progress.narrow(low, high) returned _ { low <= result.lacking.sum() <= high }
+
+  // No course is spent, or uses up the cap, for nothing.
+  claim every at, course in case.courses {
+    every place, requirement in case.certificate.requirements {
+      if is_in(result.allocation, at, place) {
+        course.credits > 0
+          and specs.earned(case, result.allocation, place) - course.credits.units
+            < requirement.credits.units
+      }
+    }
+  }
+
+  // A transfer only counts if every lawful way to replace it with ours would leave more to study.
+  claim every at in 0..case.courses.size {
+    every rival: Allocation {
+      if specs.replaces(case, result.allocation, rival, at) and specs.is_lawful(case, rival) {
+        specs.remaining(case, rival) > specs.remaining(case, result.allocation)
+      }
+    }
+  }
+
+  // The last five claims check the definitions in specs.stet. Each follows from those above, but
+  // only while the definitions mean what they should, so keep them though they look redundant.
+
   // The student is never given credit for a course that she didn't pass.
   claim every at, course in case.courses {
     if specs.earns_no_credit(course) { not is_used(result.allocation, at) }
@@ -52,39 +88,6 @@ pub fn best_plan(case: Case) -> Plan {
     }
   } by {
     on_one_line(case.certificate.equivalents.lines, first.code.key, second.code.key)
-  }
-
-  // The totals are what the allocation comes to.
-  claim result.transferred == specs.transfer_total(case, result.allocation)
-  claim result.lacking.size == case.certificate.requirements.size
-  claim every at, lacking in result.lacking { lacking == specs.unmet(case, result.allocation, at) }
-
-  // The student is never told to study more than some lawful allocation would leave.
-  claim every rival: Allocation {
-    if specs.is_lawful(case, rival) { result.lacking.sum() <= specs.remaining(case, rival) }
-  }
-
-  // The adviser is never given a range that the final credits remaining fall outside.
-  claim every Progress.narrow(low, high) returned _ { low <= result.lacking.sum() <= high }
-
-  // No course is spent, or uses up the cap, for nothing.
-  claim every at, course in case.courses {
-    every place, requirement in case.certificate.requirements {
-      if is_in(result.allocation, at, place) {
-        course.credits > 0
-          and specs.earned(case, result.allocation, place) - course.credits.units
-            < requirement.credits.units
-      }
-    }
-  }
-
-  // A transfer only counts if every lawful way to replace it with ours would leave more to study.
-  claim every at in 0..case.courses.size {
-    every rival: Allocation {
-      if specs.replaces(case, result.allocation, rival, at) and specs.is_lawful(case, rival) {
-        specs.remaining(case, rival) > specs.remaining(case, result.allocation)
-      }
-    }
   }
 
   // The adviser never has to swap a transfer by hand for an unused course of ours that's as large.
