@@ -32,9 +32,7 @@ pub fn number_of(key: Str) -> Number? {
   (written, _) = try digits_and_suffix(key)
   var digits = List<Int>()
   digits.reserve(written.size)
-  for char in written.chars {
-    digits.push(unicode.digit_value(char) else panic("it's a digit"))
-  }
+  for char in written.chars { digits.push(try unicode.digit_value(char)) }
 
   Number { length: digits.size, digits }
 }
