@@ -1,5 +1,4 @@
 // A certificate's rules. rules_file.stet reads them from their file.
-import ./codes { Code }
 import ./equivalents { Equivalents }
 import ./fields { Credits, Name }
 import ./grades { Minimum }
@@ -12,7 +11,6 @@ pub type Certificate {
   pub readonly transfer_grade: Minimum?,
   pub readonly requirements: List<Requirement>,
   pub readonly equivalents: Equivalents,
-  pub readonly equivalent_codes: List<List<Code>>,  // These are the lines as they were written.
 }
   claim every requirement in @requirements { requirement.agrees_with(@equivalents) }
 
@@ -23,19 +21,10 @@ pub fn Certificate.new(
   take transfer_grade: Minimum?,
   take requirements: List<Requirement>,
   take equivalents: Equivalents,
-  take equivalent_codes: List<List<Code>>,
 ) -> Certificate {
   proved require every requirement in requirements { requirement.agrees_with(equivalents) }
 
-  Certificate {
-    title,
-    school,
-    transfer_cap,
-    transfer_grade,
-    requirements,
-    equivalents,
-    equivalent_codes,
-  }
+  Certificate { title, school, transfer_cap, transfer_grade, requirements, equivalents }
 }
 
 pub data Requirement {

@@ -2,7 +2,8 @@
 // so only the adviser can tell "see BIO 101", which is a slip, from "BIO 101 L", which is a course.
 import unicode
 import ./case { Case }
-import ./selection { Selection }
+import ./codes { Code }
+import ./transcript { Course }
 
 pub data Lookalike { in_rules: Text, in_courses: Text }
 
@@ -12,21 +13,35 @@ pub fn find_lookalikes(case: Case) -> List<Lookalike> {
   transfers = case.courses.filter(course => case.is_transfer(course))
   add_pairs(edit found, [rules.school.text], transfers.map(course => course.school.text))
 
-  var lists = rules.equivalent_codes.map(codes => Selection.new(codes, [], rules.equivalents))
-  for requirement in rules.requirements {
-    lists.append([requirement.courses, requirement.exceptions])
+  taken = Set.of(case.courses.map(course => course.code.key))
+  for line in rules.equivalents.lines {
+    identity = rules.equivalents.identity(line[0].key)
+    add_codes(edit found, case, taken, line, course => case.identity(course) == identity)
   }
 
-  // A code that's in both files is a real one.
-  taken = Set.of(case.courses.map(course => course.code.key))
-  for list in lists {
-    unmatched = list.codes.filter(code => not taken.has(code.key)).map(code => code.text)
-    if unmatched.is_empty() { continue }
-    left_out = case.courses.filter(course => not list.has(rules.equivalents, course.code.key))
-    add_pairs(edit found, unmatched, left_out.map(course => course.code.text))
+  for requirement in rules.requirements {
+    listed = requirement.courses.codes
+    excepted = requirement.exceptions.codes
+    add_codes(edit found, case, taken, listed, course => case.lists(requirement, course))
+    add_codes(edit found, case, taken, excepted, course => case.excepts(requirement, course))
   }
 
   found.keys()
+}
+
+// Compares one list's codes with the courses that the list doesn't cover. `taken` has the key of
+// each course, since a code that's in both files is a real one.
+fn add_codes(
+  edit found: Set<Lookalike>,
+  case: Case,
+  taken: Set<Text>,
+  list: [Code],
+  is_covered: fn(Course) -> Bool,
+) {
+  unmatched = list.filter(code => not taken.has(code.key)).map(code => code.text)
+  if unmatched.is_empty() { return }
+  left_out = case.courses.filter(course => not is_covered(course))
+  add_pairs(edit found, unmatched, left_out.map(course => course.code.text))
 }
 
 // Two names look alike if one has all of the other's words and numbers.

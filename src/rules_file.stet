@@ -56,8 +56,7 @@ pub fn parse(text: Str) -> Certificate {
   school = general.one(:school).school()
   transfer_cap = general.one(:transfer_cap).credits()
   transfer_grade = general.minimum(:transfer_grade)
-  equivalent_codes = general.all(:equivalent).map(entry => entry.equivalent_codes())
-  equivalents = Equivalents.new(equivalent_codes.map(codes => codes.map(code => code.key)))
+  equivalents = Equivalents.new(general.all(:equivalent).map(entry => entry.equivalent_codes()))
   if sections.is_empty() { fail general.missing(:requirement) }
 
   var requirements = List<Requirement>(), titles = Set<Text>()
@@ -70,9 +69,7 @@ pub fn parse(text: Str) -> Certificate {
     requirements.push(requirement)
   }
 
-  Certificate.new(
-    title, school, transfer_cap, transfer_grade, requirements, equivalents, equivalent_codes,
-  )
+  Certificate.new(title, school, transfer_cap, transfer_grade, requirements, equivalents)
 }
 
 fn read_entries(text: Str) -> List<Entry> {

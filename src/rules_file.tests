@@ -30,7 +30,7 @@ test "reads every kind of line" {
   expect first.title.text == "Code: Part 1" and first.credits == 4.5
   expect rules.lists(0, each("c#101", "cs2", "cs3")) and not rules.lists(0, each("a", "b"))
   expect first.listed_keys() == ["c#101", "cs2", "cs3"] and second.listed_keys() == ["a"]
-  expect rules.equivalents.lines == [["b", "a"]]
+  expect rules.equivalents.lines.map(line => line.map(code => code.key)) == [["b", "a"]]
   expect first.max_age_months == 24 and second.max_age_months is none
   expect rules.lists(1, "b")
 }

@@ -13,7 +13,7 @@ pub type Selection {
 }
 
 // Whether the code, or an equivalent one, is listed or fits a pattern.
-pub spec fn Selection.covers(self, lines: [List<Text>], code: Text) -> Bool {
+pub spec fn Selection.covers(self, lines: [List<Code>], code: Text) -> Bool {
   opaque
   (any listed in @codes { are_equivalent(lines, listed.key, code) }) or any other: Text {
     are_equivalent(lines, other, code) and fits_any(@patterns, other)
@@ -46,12 +46,19 @@ pub fn Selection.has(self, equivalents: Equivalents, code: Text) -> Bool {
   @identities.has(equivalents.identity(code)) or fits_any(@patterns, code)
 }
 
-fn fitting_codes(patterns: [Pattern], lines: [List<Text>]) -> List<Text> {
+fn fitting_codes(patterns: [Pattern], lines: [List<Code>]) -> List<Text> {
   claim are_just_the_fitting(result, patterns, lines)
 
-  // Each `equivalent:` line is made into a selection too, and needn't go through all of the others.
+  // A list of codes alone, or an absent `except:`, needn't go through every `equivalent:` line.
   if patterns.is_empty() { return [] }
-  lines.flat_map(line => line.filter(code => fits_any(patterns, code)))
+  var fitting = List<Text>()
+  for line in lines {
+    for code in line {
+      if fits_any(patterns, code.key) { fitting.push(code.key) }
+    }
+  }
+
+  fitting
 }
 
 fn fits_any(patterns: [Pattern], code: Text) -> Bool { patterns.any(pattern => pattern.fits(code)) }

@@ -1,16 +1,16 @@
 part of equivalents
 
-proof fn reflexive(lines: [List<Text>], a: Text) {
+proof fn reflexive(lines: [List<Code>], a: Text) {
   claim are_equivalent(lines, a, a)
   prove Chain { codes: [a] }.leads(lines, a, a)
 }
 
-pub proof fn on_one_line(lines: [List<Text>], a: Text, b: Text) {
+pub proof fn on_one_line(lines: [List<Code>], a: Text, b: Text) {
   claim if share_a_line(lines, a, b) { are_equivalent(lines, a, b) }
   prove if share_a_line(lines, a, b) { Chain { codes: [a, b] }.leads(lines, a, b) }
 }
 
-proof fn symmetric(lines: [List<Text>], a: Text, b: Text) {
+proof fn symmetric(lines: [List<Code>], a: Text, b: Text) {
   require are_equivalent(lines, a, b)
   claim are_equivalent(lines, b, a)
   prove every chain: Chain {
@@ -20,7 +20,7 @@ proof fn symmetric(lines: [List<Text>], a: Text, b: Text) {
   }
 }
 
-proof fn transitive(lines: [List<Text>], a: Text, b: Text, c: Text) {
+proof fn transitive(lines: [List<Code>], a: Text, b: Text, c: Text) {
   require are_equivalent(lines, a, b), are_equivalent(lines, b, c)
   claim are_equivalent(lines, a, c)
   prove every first: Chain {
@@ -34,11 +34,11 @@ proof fn transitive(lines: [List<Text>], a: Text, b: Text, c: Text) {
   }
 }
 
-proof fn are_just_the_equivalents(lines: [List<Text>], identities: Map<Text, Text>) {
+proof fn are_just_the_equivalents(lines: [List<Code>], identities: Map<Text, Text>) {
   require every code, identity in identities { are_equivalent(lines, code, identity) }
   require every line in lines {
     every code in line {
-      identity_in(identities, code) == identity_in(identities, line[0])
+      identity_in(identities, code.key) == identity_in(identities, line[0].key)
     }
   }
 
@@ -70,17 +70,17 @@ proof fn are_just_the_equivalents(lines: [List<Text>], identities: Map<Text, Tex
   }
 }
 
-spec fn Numbering.covers(self, lines: [List<Text>]) -> Bool {
+spec fn Numbering.covers(self, lines: [List<Code>]) -> Bool {
   every line in lines {
-    every code in line { @numbers.has(code) }
+    every code in line { @numbers.has(code.key) }
   }
 }
 
-spec fn Numbering.is_joined(self, line: [Text], sets: graph.UnionFind) -> Bool {
-  every code in line { @root(code, sets) == @root(line[0], sets) }
+spec fn Numbering.is_joined(self, line: [Code], sets: graph.UnionFind) -> Bool {
+  every code in line { @root(code.key, sets) == @root(line[0].key, sets) }
 }
 
-spec fn Numbering.are_joined(self, lines: [List<Text>], sets: graph.UnionFind) -> Bool {
+spec fn Numbering.are_joined(self, lines: [List<Code>], sets: graph.UnionFind) -> Bool {
   every line in lines { @is_joined(line, sets) }
 }
 
@@ -88,14 +88,14 @@ spec fn Numbering.root(self, code: Text, sets: graph.UnionFind) -> Int {
   sets.smallest_in_set(@numbers.get(code) else 0)
 }
 
-spec fn only_joins_equivalents(lines: [List<Text>], codes: [Text], sets: graph.UnionFind) -> Bool {
+spec fn only_joins_equivalents(lines: [List<Code>], codes: [Text], sets: graph.UnionFind) -> Bool {
   every at in 0..codes.size {
     0 <= sets.smallest_in_set(at) < codes.size
       and are_equivalent(lines, codes[at], codes[sets.smallest_in_set(at)])
   }
 }
 
-proof fn is_an_equivalence(lines: [List<Text>]) {
+proof fn is_an_equivalence(lines: [List<Code>]) {
   claim every a: Text { are_equivalent(lines, a, a) } by { reflexive(lines, a) }
   claim every a: Text {
     every b: Text {

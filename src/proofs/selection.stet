@@ -21,10 +21,10 @@ proof fn lookups_agree(selection: Selection, equivalents: Equivalents, fitting: 
   }
 }
 
-spec fn are_just_the_fitting(fitting: [Text], patterns: [Pattern], lines: [List<Text>]) -> Bool {
+spec fn are_just_the_fitting(fitting: [Text], patterns: [Pattern], lines: [List<Code>]) -> Bool {
   (every code in fitting { fits_any(patterns, code) }) and every line in lines {
     every code in line {
-      if fits_any(patterns, code) { fitting.has(code) }
+      if fits_any(patterns, code.key) { fitting.has(code.key) }
     }
   }
 }
