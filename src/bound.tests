@@ -1,12 +1,8 @@
 import random
-import ./model { random_sample }
+import ./model { alike, random_sample }
 
 fn floor_for(courses: [Candidate], needs: [Size], cap: Size, prices: Prices) -> Int {
   floor(courses, Problem.new(courses, needs, cap), prices, needs.sum())
-}
-
-fn alike(count: Size, is_transfer: Bool, fits: [Bool]) -> List<Candidate> {
-  List.filled_by(count, group => Candidate { credits: 300, is_transfer, group, fits: copy fits })
 }
 
 test "the floor sees that whole courses overshoot a requirement" {

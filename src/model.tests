@@ -13,6 +13,11 @@ pub fn transfer(group: Size, credits: Size, fits: [Bool]) -> Candidate {
   Candidate { ..home(group, credits, fits), is_transfer: true }
 }
 
+// Courses of 3 credits that fit the same requirements, and of which none is equivalent to another.
+pub fn alike(count: Size, is_transfer: Bool, fits: [Bool]) -> List<Candidate> {
+  List.filled_by(count, group => Candidate { credits: 300, is_transfer, group, fits: copy fits })
+}
+
 const credit_mixes: List<List<Size>> = [
   [300],
   [300, 400],

@@ -1,8 +1,5 @@
 // Advice can't make an answer wrong, so only these tests and the timings show if it gets worse.
-
-fn alike(count: Size, is_transfer: Bool, fits: [Bool]) -> List<Candidate> {
-  List.filled_by(count, group => Candidate { credits: 300, is_transfer, group, fits: copy fits })
-}
+import ./model { alike }
 
 fn advised_floor(courses: [Candidate], needs: [Size], cap: Size) -> Int {
   problem = Problem.new(courses, needs, cap)

@@ -1,12 +1,8 @@
 import random
 import ./fields { key_of }
+import ./reading { disguised, mistake_in }
 
 const header = "course,completed,credits,school\n"
-
-fn mistake_in(text: Str) -> Text {
-  _ = parse(text) catch e { return "{e.line}: {e.message}" }
-  "no mistake"
-}
 
 test "reads a spreadsheet's export, with its columns in any order" {
   [course] = parse(
@@ -31,16 +27,16 @@ test "grades are read if there's a column for them, whose heading matches as the
 test "a heading that contains 'grade' is refused, unless there's a grade column too" {
   heading = each("Final grade", "GRADES", "Final gra\u{ad}de", "Upgraded", "\"Final\ngrade\"")
   blank_lines = each(0, 2)
-  expect mistake_in("{"\n".repeat(blank_lines)}{heading},{header}")
+  expect mistake_in(parse, "{"\n".repeat(blank_lines)}{heading},{header}")
     .starts_with("{blank_lines + 1}: the header has no 'grade' column, so rename '")
   expect parse("{heading},grade,{header}55,F,A,2024-01-01,3,X\n")[0].grade == :f
 }
 
 test "a column with a failing grade is named as it's seen, or else by its number" {
   row = "A,2024-01-01,3,X,, w f ,"
-  expect mistake_in("course,completed,credits,school,grade,Final Gra\u{ad}de,\n{row}")
+  expect mistake_in(parse, "course,completed,credits,school,grade,Final Gra\u{ad}de,\n{row}")
     .starts_with("2: this row has no grade, but the 'Final Grade' column has WF, which")
-  expect mistake_in("course,completed,credits,school,,,\n{row}")
+  expect mistake_in(parse, "course,completed,credits,school,,,\n{row}")
     .starts_with("2: this row has no grade, but column 6 has WF, which")
 }
 
@@ -56,15 +52,15 @@ test "two words of a heading don't run together into 'grade'" {
 test "a student may have no courses" { expect parse(header).is_empty() }
 
 test "a mistake is refused with its line" {
-  expect mistake_in("") == "1: the header has no 'course' column"
-  expect mistake_in("course,completed,credits\n") == "1: the header has no 'school' column"
-  expect mistake_in("{header}A,2024-01-01,3,X\n\nB,2023-02-29,3,X\n")
+  expect mistake_in(parse, "") == "1: the header has no 'course' column"
+  expect mistake_in(parse, "course,completed,credits\n") == "1: the header has no 'school' column"
+  expect mistake_in(parse, "{header}A,2024-01-01,3,X\n\nB,2023-02-29,3,X\n")
     == "4: expected a date such as 2024-05-31, but found '2023-02-29'"
-  expect mistake_in("{header}A,2024-01-01,-3,X\n")
+  expect mistake_in(parse, "{header}A,2024-01-01,-3,X\n")
     == "2: expected credits from 0 to 100000, with at most two decimals, but found '-3'"
-  expect mistake_in("{header},2024-01-01,3,X\n") == "2: the course is blank"
-  expect mistake_in("{header}A,2024-01-01,3,\n") == "2: the school is blank"
-  expect mistake_in("{header}\"A,2024-01-01,3,X\n") == "2: a quote isn't closed"
+  expect mistake_in(parse, "{header},2024-01-01,3,X\n") == "2: the course is blank"
+  expect mistake_in(parse, "{header}A,2024-01-01,3,\n") == "2: the school is blank"
+  expect mistake_in(parse, "{header}\"A,2024-01-01,3,X\n") == "2: a quote isn't closed"
   expect parse("{header}A,2024-01-01,3\n") fails Mistake { line: 2, .. }
   expect parse("course,completed,credits,school,Credits\n") fails Mistake { line: 1, .. }
 }
@@ -79,9 +75,9 @@ test "a TR from our school is refused by its row's first line, even if it couldn
 }
 
 test "stray quotes can't make two rows into one name" {
-  expect mistake_in("{header}A,2024-01-01,3,\"X\nB,2024-01-01,3,X\"\n")
+  expect mistake_in(parse, "{header}A,2024-01-01,3,\"X\nB,2024-01-01,3,X\"\n")
     == "2: the school has a line break in it"
-  expect mistake_in("{header}\"A,2024-01-01,3,X\nB\",2024-01-01,3,X\n")
+  expect mistake_in(parse, "{header}\"A,2024-01-01,3,X\nB\",2024-01-01,3,X\n")
     == "2: the course has a line break in it"
 }
 
@@ -91,12 +87,12 @@ test "a column that's ignored may have line breaks" {
 
 test "ditto marks in a column that's ignored can't hide a row" {
   rows = "A,2024-01-01,3,X,evening\nB,2024-01-01,3,X,\"\nC,2024-01-01,3,X,\"\n"
-  expect mistake_in("course,completed,credits,school,note\n{rows}")
+  expect mistake_in(parse, "course,completed,credits,school,note\n{rows}")
     == "3: a quote here takes in another row"
 }
 
 test "rows can't hide in the header, behind an unusual line break" {
-  expect mistake_in("course,completed,credits,school,note\u{2028}A,2024-01-01,3,X,evening")
+  expect mistake_in(parse, "course,completed,credits,school,note\u{2028}A,2024-01-01,3,X,evening")
     == "1: a line has to end with LF or CR LF"
 }
 
@@ -186,17 +182,6 @@ test "a row is refused just when a later number is set apart, and is otherwise t
   }
 }
 
-// Scatters characters that can't be seen through the text, and changes the case of some letters.
-fn disguised(edit rng: random.Rng, text: Str) -> Text {
-  unseen = ["", "", "", "\u{ad}", "\u{200b}", "\u{200e}", "\u{2060}", "\u{feff}"]
-  " {text} ".char_list()
-    .map(char => {
-      letter = if rng.below(2) == 0 { char.lower_ascii() } else { unicode.upper_char(char) }
-      "{unseen[rng.below(unseen.size)]}{letter}"
-    })
-    .join("")
-}
-
 test "a row with a failing grade anywhere passes only by a grade of its own" (seed: u64) {
   var rng = random.new(seed)
   failing = "F W WF WP I IP NP NC U AU".words().list()
@@ -218,12 +203,15 @@ test "a row with a failing grade anywhere passes only by a grade of its own" (se
   ]
   grades: List<Grade?> = [none, :blank, :b, :w]
   grade = grades[each(0..4)]
-  if grade is some(given) { columns.push(("grade", disguised(edit rng, given.text))) }
+  if grade is some(given) {
+    columns.push(("grade", disguised(edit rng, " {given.text} ")))
+  }
+
   heading = each("Result", "", if grade is none { "term" } else { "Final grade" })
-  columns.push((heading, disguised(edit rng, held)))
+  columns.push((heading, disguised(edit rng, " {held} ")))
   rng.shuffle(edit columns)
 
-  headings = columns.map(column => disguised(edit rng, column.0))
+  headings = columns.map(column => disguised(edit rng, " {column.0} "))
   text = "{headings.join(",")}\n{columns.map(column => column.1).join(",")}\n"
   if is_failing and grade is none | some(:blank) {
     expect parse(text) fails Mistake { line: 2, .. }
