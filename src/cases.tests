@@ -6,7 +6,7 @@ import ./rules_file
 import ./transcript
 
 // A row has a course's code, date, credits and school, and then its grade if `has_grades` is true.
-// `rules` is what follows the lines that every certificate has.
+// `rules` is what follows `rules_head`.
 pub fn case_of(
   rows: [Str],
   rules: Str,
@@ -17,12 +17,13 @@ pub fn case_of(
 ) -> Case {
   header = "course,completed,credits,school{if has_grades { ",grade" } else { "" }}"
   courses = transcript.parse("{header}\n{rows.join("\n")}")
-  certificate = rules_file.parse("{rules_head(school, cap)}{rules}")
+  certificate = rules_file.parse("{rules_head(cap, school)}{rules}")
   transcript.check_transfers(courses, certificate.school)
   Case.new(courses, certificate, Date.parse(as_of) else panic("that isn't a date"))
 }
 
-pub fn rules_head(school: Str, cap: Int) -> Text {
+// The three lines that every certificate has. So the line after them is line 4.
+pub fn rules_head(cap: Int, school: Str = "Home College") -> Text {
   "certificate: Test\nschool: {school}\ntransfer cap: {cap}\n"
 }
 

@@ -1,5 +1,6 @@
 // These tests run the real main on a simulated machine.
 import server/scenarios { CommandResult, run_command, start_command, write_file }
+import ./cases { rules_head }
 
 const example_courses: Str = embed "../examples/courses.csv"
 const example_rules: Str = embed "../examples/rules.txt"
@@ -95,10 +96,7 @@ test "a course that was failed or dropped doesn't count" with scenarios {
     ACCT 101,2024-05-10,3,Home,B
     ENG 101,2024-05-10,3,Home,W
     """
-  rules = """
-    certificate: Test
-    school: Home
-    transfer cap: 6
+  rules = rules_head(cap: 6, school: "Home") + """
     requirement: Accounting
     credits: 4
     courses: ACCT 101
@@ -135,10 +133,7 @@ test "a grade may be blank, padded or in lower case" with scenarios {
     BUS 104,2023-05-12,3,Home,P
     BUS 105,2023-05-12,3,Home,au
     """
-  rules = """
-    certificate: Test
-    school: Home
-    transfer cap: 6
+  rules = rules_head(cap: 6, school: "Home") + """
     requirement: Business
     credits: 15
     courses: BUS 101, BUS 102, BUS 103, BUS 104, BUS 105
@@ -168,10 +163,7 @@ test "a failed course doesn't keep its equivalent from counting" with scenarios 
     MATH 101,2025-05-09,4,Home,F
     MTH 110,2019-06-07,3,Away,C+
     """
-  rules = """
-    certificate: Test
-    school: Home
-    transfer cap: 3
+  rules = rules_head(cap: 3, school: "Home") + """
     equivalent: MATH 101, MTH 110
     requirement: Math
     credits: 4
@@ -201,10 +193,7 @@ test "a grade is the only reason given, unless the course isn't yet completed" w
     CIS 120,2027-05-07,3,Home,IP
     CIS 110,2020-12-11,3,Home,A
     """
-  rules = """
-    certificate: Test
-    school: Home
-    transfer cap: 6
+  rules = rules_head(cap: 6, school: "Home") + """
     requirement: Software
     credits: 3
     courses: CIS 110, CIS 120
@@ -237,10 +226,7 @@ test "an unknown grade is refused by its line" with scenarios {
     ACCT 101,B,2023-05-12,3,Home
     ACCT 102,55,2024-05-10,3,Home
     """
-  rules = """
-    certificate: Test
-    school: Home
-    transfer cap: 6
+  rules = rules_head(cap: 6, school: "Home") + """
     requirement: Accounting
     credits: 6
     courses: ACCT 101, ACCT 102
@@ -278,10 +264,7 @@ test "grades under another heading are refused by the header's line" with scenar
     course,completed,credits,school,Final grade
     ACCT 201,2024-05-10,3,Home College,F
     """
-  rules = """
-    certificate: Test
-    school: Home College
-    transfer cap: 0
+  rules = rules_head(cap: 0) + """
     requirement: Accounting
     credits: 3
     courses: ACCT 201
@@ -303,10 +286,7 @@ test "a pattern covers courses by their subjects and numbers" with scenarios {
     POL SCI 090,2024-05-10,3,Home College
     INTERNSHIP,2024-05-10,2,Home College
     """
-  rules = """
-    certificate: Test
-    school: Home College
-    transfer cap: 0
+  rules = rules_head(cap: 0) + """
     requirement: Accounting
     credits: 9
     courses: any ACCT 200-299
@@ -351,10 +331,7 @@ test "a range without 'any' is refused by its line" with scenarios {
     course,completed,credits,school
     ACCT 201,2024-05-10,3,Home College
     """
-  rules = """
-    certificate: Test
-    school: Home College
-    transfer cap: 0
+  rules = rules_head(cap: 0) + """
     requirement: Accounting
     credits: 3
     courses: ACCT 200-299
@@ -374,10 +351,7 @@ test "an exception covers a course's equivalents, for its own requirement" with 
     PE 101,2024-05-10,1,Home College
     ART 100,2024-05-10,2,Home College
     """
-  rules = """
-    certificate: Test
-    school: Home College
-    transfer cap: 9
+  rules = rules_head(cap: 9) + """
     equivalent: ACCT 210, ACC 21
     equivalent: ACCT 290, ACC 29
     requirement: Electives
@@ -416,10 +390,7 @@ test "a backward range is refused by its line" with scenarios {
     course,completed,credits,school
     ACCT 201,2024-05-10,3,Home College
     """
-  rules = """
-    certificate: Test
-    school: Home College
-    transfer cap: 0
+  rules = rules_head(cap: 0) + """
     requirement: Accounting
     credits: 3
     courses: any ACCT
@@ -440,10 +411,7 @@ test "each row has to meet a requirement's minimum by its own grade" with scenar
     ACCT 105,2024-05-10,3,Home College,
     ACCT 201,2024-05-10,3,Home College,D-
     """
-  rules = """
-    certificate: Test
-    school: Home College
-    transfer cap: 6
+  rules = rules_head(cap: 6) + """
     requirement: Accounting
     credits: 12
     courses: any ACCT
@@ -484,10 +452,7 @@ test "each requirement that covers an unused course gives its first objection" w
     CIS 110,2020-05-08,2,Home College,D
     ART 100,2024-05-10,3,Home College,A
     """
-  rules = """
-    certificate: Test
-    school: Home College
-    transfer cap: 0
+  rules = rules_head(cap: 0) + """
     requirement: Electives
     credits: 3
     courses: any course
@@ -550,10 +515,7 @@ test "a transfer has to meet both the transfer grade and a requirement's minimum
     BUS 140,2027-05-14,3,Valley State,
     ENG 201,2024-05-10,4,Valley State,TR
     """
-  rules = """
-    certificate: Test
-    school: Home College
-    transfer cap: 3
+  rules = rules_head(cap: 3) + """
     transfer grade: C, TR
     requirement: Writing
     credits: 3
@@ -601,10 +563,7 @@ test "our own courses count in place of transfers" with scenarios {
     ART 100,2024-05-10,3,Home College
     ART 110,2024-05-10,3,Valley State
     """
-  rules = """
-    certificate: Test
-    school: Home College
-    transfer cap: 6
+  rules = rules_head(cap: 6) + """
     requirement: Writing
     credits: 3
     courses: ENG 101, ENG 102
@@ -641,10 +600,7 @@ test "our own repeat or equivalent counts, even if it's older or has a lower gra
     MTH 110,2024-05-10,4,Valley State,A
     MATH 101,2019-06-07,4,Home College,D
     """
-  rules = """
-    certificate: Test
-    school: Home College
-    transfer cap: 9
+  rules = rules_head(cap: 9) + """
     equivalent: MATH 101, MTH 110
     requirement: Accounting
     credits: 6
@@ -681,10 +637,7 @@ test "several of ours replace one transfer" with scenarios {
     CIS 101,2024-05-10,2,Home College
     CIS 102,2024-05-10,1,Home College
     """
-  rules = """
-    certificate: Test
-    school: Home College
-    transfer cap: 6
+  rules = rules_head(cap: 6) + """
     requirement: Software
     credits: 3
     courses: any CIS
@@ -713,10 +666,7 @@ test "one of ours replaces several transfers" with scenarios {
     BIO 120,2024-05-10,2,Valley State
     BIO 101,2024-05-10,5,Home College
     """
-  rules = """
-    certificate: Test
-    school: Home College
-    transfer cap: 6
+  rules = rules_head(cap: 6) + """
     requirement: Science
     credits: 4
     courses: any BIO
@@ -748,10 +698,7 @@ test "a transfer fills in for those of ours that are turned down" with scenarios
     BUS 290,2024-05-10,3,Home College,A
     BUS 120,2024-05-10,3,Home College,C
     """
-  rules = """
-    certificate: Test
-    school: Home College
-    transfer cap: 6
+  rules = rules_head(cap: 6) + """
     requirement: Business
     credits: 6
     courses: any BUS
@@ -787,10 +734,7 @@ test "the cap is judged by the transfers that are left" with scenarios {
     ENG 101,2024-05-10,3,Home College
     BIO 101,2024-05-10,5,Valley State
     """
-  rules = """
-    certificate: Test
-    school: Home College
-    transfer cap: 4
+  rules = rules_head(cap: 4) + """
     requirement: Writing
     credits: 3
     courses: any ENG
@@ -823,10 +767,7 @@ test "a condition after a comma is refused by its line" with scenarios {
     course,completed,credits,school,grade
     ACCT 290,2024-05-10,3,Home College,D
     """
-  top = """
-    certificate: Test
-    school: Home College
-    transfer cap: 6
+  top = rules_head(cap: 6) + """
     requirement: Accounting
     credits: 6
     """
@@ -860,10 +801,7 @@ test "a code is the same course however it's punctuated" with scenarios {
     C# 101,2024-05-10,3,Home College
     ACCT. 310,2024-05-10,3,Home College
     """
-  rules = """
-    certificate: Test
-    school: Home College
-    transfer cap: 6
+  rules = rules_head(cap: 6) + """
     equivalent: MATH-100, MTH 095
     requirement: Accounting
     credits: 12
@@ -907,10 +845,7 @@ test "a code with a section number is refused by its line" with scenarios {
     MATH 101,2024-05-10,3,Home College
     MATH 090 01,2023-05-12,3,Home College
     """
-  rules = """
-    certificate: Test
-    school: Home College
-    transfer cap: 6
+  rules = rules_head(cap: 6) + """
     requirement: Math
     credits: 6
     courses: any MATH
@@ -933,10 +868,7 @@ test "real codes that only resemble a condition or a section are taken whole" wi
     BIO 101,2024-05-10,3,Home College
     BIO 101 L,2024-05-10,1,Home College
     """
-  rules = """
-    certificate: Test
-    school: Home College
-    transfer cap: 6
+  rules = rules_head(cap: 6) + """
     requirement: Methods
     credits: 15
     courses: OR301, any MATH 200-299, 15-112, COMPSCI 1JC3
@@ -972,10 +904,7 @@ test "a heading is read whatever can't be seen in it" with scenarios {
     ACCT 201,2024-05-10,3,Home College,F,S
     ACCT 202,2023-12-15,3,Home College,B,F
     """
-  rules = """
-    certificate: Test
-    school: Home College
-    transfer cap: 6
+  rules = rules_head(cap: 6) + """
     requirement: Accounting
     credits: 6
     courses: any ACCT
@@ -1002,10 +931,7 @@ test "a failing grade in another column is refused by its line" with scenarios {
     ACCT 201,2024-05-10,3,Home College,B
     ACCT 202,2024-05-10,3,Home College,F
     """
-  rules = """
-    certificate: Test
-    school: Home College
-    transfer cap: 6
+  rules = rules_head(cap: 6) + """
     requirement: Accounting
     credits: 6
     courses: any ACCT
@@ -1022,10 +948,7 @@ test "a transfer that's entered under our school is refused by its line" with sc
     ACCT 201,2024-05-10,3,Valley State,TR
     ACCT 202,2024-05-10,3,home college,tr
     """
-  rules = """
-    certificate: Test
-    school: Home College
-    transfer cap: 3
+  rules = rules_head(cap: 3) + """
     requirement: Accounting
     credits: 6
     courses: any ACCT
@@ -1045,10 +968,7 @@ test "neither a course nor the cap is wasted on the obvious choice" with scenari
     ENG 102,2024-05-10,2.67,Valley State
     ENG 103,2024-05-10,3.33,Valley State
     """
-  rules = """
-    certificate: Test
-    school: Home College
-    transfer cap: 6
+  rules = rules_head(cap: 6) + """
     requirement: Business
     credits: 6
     courses: ACCT 101, BUS 120, BUS 130
@@ -1092,10 +1012,7 @@ test "each requirement has its own time limit, which may end in a short month" w
     CIS 140,2019-06-07,3,Home College
     CIS 100,2027-02-28,0,Home College
     """
-  rules = """
-    certificate: Test
-    school: Home College
-    transfer cap: 0
+  rules = rules_head(cap: 0) + """
     requirement: Software
     credits: 6
     courses: CIS 100, CIS 110, CIS 120, CIS 140
@@ -1139,10 +1056,7 @@ test "a school, a listed code and an excepted one are each pointed out" with sce
     BUS 120,2024-05-10,3,Home College
     BIO 290 R,2024-05-10,4,Home College
     """
-  rules = """
-    certificate: Test
-    school: Home College
-    transfer cap: 6
+  rules = rules_head(cap: 6) + """
     requirement: Business
     credits: 6
     courses: ACCT 101, also BUS 120
@@ -1182,10 +1096,7 @@ test "an excepted range reaches through equivalents, and a listed one avoids tha
     MAT 11,2023-05-12,2,Valley State
     ENG 101,2024-05-10,3,Home College
     """
-  rules = """
-    certificate: Test
-    school: Home College
-    transfer cap: 6
+  rules = rules_head(cap: 6) + """
     equivalent: MATH 101, MTH 095
     equivalent: MAT 11, MTH 095
     equivalent: ENG 101, WRT 090
@@ -1256,10 +1167,7 @@ test "a student with no courses has all of the credits left" with scenarios {
   courses = """
     course,completed,credits,school
     """
-  rules = """
-    certificate: Test
-    school: Home College
-    transfer cap: 6
+  rules = rules_head(cap: 6) + """
     requirement: Accounting
     credits: 4.5
     courses: any ACCT
@@ -1282,10 +1190,7 @@ test "a mistake in the rules is given before a TR from our school" with scenario
     course,completed,credits,school,grade
     ACCT 201,2024-05-10,3,Home College,TR
     """
-  rules = """
-    certificate: Test
-    school: Home College
-    transfer cap: 6
+  rules = rules_head(cap: 6) + """
     requirement: Accounting
     credits: 4.5
     courses: any ACCT
