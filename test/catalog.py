@@ -4,8 +4,10 @@ import itertools
 import random
 import re
 
-from audit import CATALOG_REASONS, LETTERS, REASONS, Pattern
-from audit import audit, covers, edge_case, fewest, key, passing_grades, reasons_seen, run
+from cases import Pattern, edge_case, passing_grades
+from model import LETTERS, covers, fewest, key
+from program import run
+from reports import CATALOG_REASONS, REASONS, audit, reasons_seen
 
 SUBJECTS = ["ACCT", "ACCTG", "POL SCI"]
 NUMBERS = [0, 90, 199, 200, 299, 300, 2010]

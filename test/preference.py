@@ -4,7 +4,10 @@ import random
 from datetime import timedelta
 from decimal import Decimal
 
-from audit import AS_OF, MIXES, Case, Course, Requirement, audit, fewest, run, total
+from cases import AS_OF, MIXES, Case, Course, Requirement
+from model import fewest, total
+from program import run
+from reports import audit
 
 
 def surplus_case(seed, course_count, requirement_count):
@@ -41,16 +44,15 @@ def smaller_repeats_case(count):
     return Case(courses, [Requirement("R0", 3 * count, range(count), None)], [], 3 * count, AS_OF)
 
 
-if __name__ == "__main__":
-    for seed in range(300):
-        print("small case", seed)
-        case = surplus_case(seed, 12, 3)
-        assert audit(case) == fewest(case)
+for seed in range(300):
+    print("small case", seed)
+    case = surplus_case(seed, 12, 3)
+    assert audit(case) == fewest(case)
 
-    for course_count, requirement_count, runs in [(40, 6, 50), (500, 3, 1)]:
-        for seed in range(runs):
-            print(course_count, "courses, case", seed)
-            audit(surplus_case(seed, course_count, requirement_count))
+for course_count, requirement_count, runs in [(40, 6, 50), (500, 3, 1)]:
+    for seed in range(runs):
+        print(course_count, "courses, case", seed)
+        audit(surplus_case(seed, course_count, requirement_count))
 
-    # This takes seconds, but would run out of time if each try went through the whole transcript.
-    assert "Transfer credits used: 24000 of 24000\n" in run(smaller_repeats_case(8000))
+# This takes seconds, but would run out of time if each try went through the whole transcript.
+assert "Transfer credits used: 24000 of 24000\n" in run(smaller_repeats_case(8000))

@@ -1,0 +1,88 @@
+"""Reads the built program's report on a case, and checks it against the model."""
+import re
+from collections import Counter
+
+from model import PASSING, amount, can_fill, is_transfer, reasons, total
+from program import run
+
+# How each sentence under an unused course begins.
+REASONS = [
+    "Not yet", "Its grade", "No requirement", "Expired", "It carries",
+    "The same", "An equivalent", "Not needed", "It would",
+]
+CATALOG_REASONS = ["Excluded from"] + [
+    f"{start} meet the minimum of .* for {purpose}"
+    for start in ["Its grade, .*, doesn't", "It has no grade to"]
+    for purpose in ["R", "transfer"]
+]
+reasons_seen = Counter()
+
+
+def row(course):
+    note = " (transfer)" if is_transfer(course) else ""
+    return f"{course.code} {amount(course.credits)} cr {course.completed} {course.school}{note}"
+
+
+def check_transfers(case, requirement, placed, used, unused):
+    """Without any one of its transfers, the requirement has to lack more, whichever of ours come in."""
+    elsewhere = {course.family for course in used if course not in placed}
+    ours = [
+        course
+        for course in unused
+        if not is_transfer(course) and course.family not in elsewhere and can_fill(case, course, requirement)
+    ]
+    for transfer in filter(is_transfer, placed):
+        by_size = sorted(set(placed + ours) - {transfer}, key=lambda course: course.credits)
+        largest = {course.family: course for course in by_size}
+        assert total(largest.values()) < min(total(placed), requirement.credits), f"ours could replace {transfer}"
+
+
+def audit(case):
+    """Reads the allocation from the report, checks that it's lawful and prefers our own courses, and
+    works out every other line from it. Returns the credits that it leaves."""
+    # Columns are padded to line up, which doesn't matter here.
+    report = re.sub(r"(?<=\S) +", " ", run(case))
+    summary, *sections, unused_section = report.split("\n\n")
+
+    # A row doesn't show its grade. Of two that look the same, the one that counts must have passed.
+    passed_last = sorted(case.courses, key=lambda course: course.grade in PASSING)
+    by_row = {f"  {row(course)}": course for course in passed_last}
+
+    assert len(sections) == len(case.requirements)
+    used, placed_in, lacking = [], {}, {}
+    for requirement, section in zip(case.requirements, sections):
+        heading, *rows = section.split("\n")
+        placed = placed_in[requirement.name] = [by_row[line] for line in rows]
+        has = total(placed)
+        lacks = lacking[requirement.name] = max(0, requirement.credits - has)
+        status = f"{amount(lacks)} remaining" if lacks else "met"
+        expect(heading, f"{requirement.name}: {status} (needs {amount(requirement.credits)}, has {amount(has)})")
+        for course in placed:
+            assert can_fill(case, course, requirement), f"{course} can't fill {requirement.name}"
+            assert course.credits > 0 and has - course.credits < requirement.credits, f"{course} is spare"
+        used += placed
+
+    remaining, transferred = sum(lacking.values()), total(filter(is_transfer, used))
+    assert transferred <= case.cap
+    assert len({course.family for course in used}) == len(used)
+    expect(
+        summary,
+        f"Test at Home, as of {case.as_of}\n"
+        f"Credits remaining: {amount(remaining)} of {amount(total(case.requirements))}\n"
+        f"Transfer credits used: {amount(transferred)} of {amount(case.cap)}",
+    )
+
+    unused = list((Counter(case.courses) - Counter(used)).elements())
+    for requirement in case.requirements:
+        check_transfers(case, requirement, placed_in[requirement.name], used, unused)
+
+    heading, *entries = re.split(r"\n  (?=\S)", unused_section.removesuffix("\n"))
+    expect(heading, "Unused courses:" if unused else "Unused courses: none")
+    expected = [[row(course), *reasons(case, course, used, lacking)] for course in unused]
+    expect(sorted(entry.split("\n    ") for entry in entries), sorted(expected))
+    reasons_seen.update(start for start in REASONS + CATALOG_REASONS if re.search(f"\n    {start}", unused_section))
+    return remaining
+
+
+def expect(found, expected):
+    assert found == expected, f"found\n{found}\nbut expected\n{expected}"
