@@ -27,6 +27,9 @@ MIXES = ["3", "3 4", "1 2 3 4 5", "1.5 2.5 3 4.5", "2 2.67 3 3.33 4"]
 MONTHS = [0, 1, 1, 2, 3, 11]
 DAYS = [1, 15, 28, 29, 30, 31]
 
+# An edge case has so few families that its courses often repeat.
+EDGE_FAMILIES = range(7)
+
 
 def dense_case(seed, course_count, requirement_count):
     """Courses fit many requirements, which makes the search work hard."""
@@ -89,14 +92,13 @@ def edge_case(seed):
     rng = random.Random(seed)
     as_of = day_in_month(12 * rng.choice([1900, 2000, 2027, 2028, 9998]) + rng.choice(MONTHS), rng.choice(DAYS))
     limits = [None, 0, *rng.sample([1, 6, 11, 12, 18, 48, 60, 1200], 2)]
-    families = range(7)
 
     def credits():
         return Decimal(rng.choice("0 0.01 1 2.5 2.67 3 3 4".split()))
 
     courses = []
     for _ in range(rng.randint(0, 12)):
-        family = rng.choice(families)
+        family = rng.choice(EDGE_FAMILIES)
         age = rng.choice(limits) or 0
         completed = day_in_month(month_of(as_of) - age, as_of.day) + timedelta(rng.randint(-3, 3))
         school = rng.choice(["Home", "HO ME", "Away", "Away"])
@@ -105,11 +107,11 @@ def edge_case(seed):
             courses.append(courses[-1])
 
     requirements = [
-        Requirement(f"R{number}", credits() + credits(), set(rng.sample(families, 4)), rng.choice(limits))
+        Requirement(f"R{number}", credits() + credits(), set(rng.sample(EDGE_FAMILIES, 4)), rng.choice(limits))
         for number in range(rng.randint(1, 4))
     ]
     links = []
-    for family in families:
+    for family in EDGE_FAMILIES:
         codes = [f"k{family}{letter}" for letter in rng.sample("abcde", 5)]
         links += [codes[:3], [codes[3], rng.choice(codes[:3])], [rng.choice(codes[:4]), codes[4]]]
     rng.shuffle(links)

@@ -4,13 +4,16 @@ import itertools
 import random
 import re
 
-from cases import Pattern, edge_case, passing_grades
+from cases import EDGE_FAMILIES, Pattern, edge_case, passing_grades
 from model import LETTERS, covers, fewest, key
 from program import run
-from reports import CATALOG_REASONS, REASONS, audit, reasons_seen
+from reports import audit, check_reasons_seen
 
 SUBJECTS = ["ACCT", "ACCTG", "POL SCI"]
 NUMBERS = [0, 90, 199, 200, 299, 300, 2010]
+
+# This many of the catalog's codes are on an `equivalent:` line, two for each family of an edge case.
+LINKED_COUNT = 2 * len(EDGE_FAMILIES)
 
 
 def random_patterns(rng, count):
@@ -38,8 +41,8 @@ def catalog_case(seed):
         for subject, number in itertools.product(SUBJECTS, NUMBERS)
     ]
     rng.shuffle(catalog)
-    families = {code: at // 2 if at < 14 else at for at, code in enumerate(catalog)}
-    links = [[key(code), f"k{families[code]}{rng.choice('abcde')}"] for code in catalog[:14]]
+    families = {code: at // 2 if at < LINKED_COUNT else at for at, code in enumerate(catalog)}
+    links = [[key(code), f"k{families[code]}{rng.choice('abcde')}"] for code in catalog[:LINKED_COUNT]]
 
     def redrawn(course):
         code = rng.choice([course.code, *rng.sample(catalog, 2)])
@@ -54,9 +57,9 @@ def catalog_case(seed):
     by_row = {course._replace(grade=""): course for course in courses}
     requirements = [
         requirement._replace(
-            families=rng.sample(range(7), 1),
+            families=rng.sample(EDGE_FAMILIES, 1),
             patterns=random_patterns(rng, rng.randint(1, 3)),
-            excepted_families=rng.sample(range(7), rng.randint(0, 1)),
+            excepted_families=rng.sample(EDGE_FAMILIES, rng.randint(0, 1)),
             excepted_patterns=random_patterns(rng, rng.randint(0, 1)),
             minimum=random_minimum(rng),
         )
@@ -87,7 +90,7 @@ def without_patterns(case):
     ]
 
     # A family is listed by its K code, which those that were on no line have yet to be given.
-    links = [[key(course.code), f"k{course.family}a"] for course in case.courses if course.family >= 14]
+    links = [[key(course.code), f"k{course.family}a"] for course in case.courses if course.family not in EDGE_FAMILIES]
     return case._replace(requirements=requirements, links=case.links + links)
 
 
@@ -97,5 +100,4 @@ for seed in range(600):
     assert audit(case) == fewest(case)
     assert run(case) == run(without_patterns(case))
 
-# A sentence that the cases never call for would go unchecked.
-assert all(reasons_seen[start] >= 10 for start in REASONS + CATALOG_REASONS), reasons_seen
+check_reasons_seen(at_least=10)

@@ -5,16 +5,23 @@ from collections import Counter
 from model import PASSING, amount, can_fill, is_transfer, reasons, total
 from program import run
 
-# How each sentence under an unused course begins.
-REASONS = [
-    "Not yet", "Its grade", "No requirement", "Expired", "It carries",
-    "The same", "An equivalent", "Not needed", "It would",
-]
-CATALOG_REASONS = ["Excluded from"] + [
-    f"{start} meet the minimum of .* for {purpose}"
-    for start in ["Its grade, .*, doesn't", "It has no grade to"]
-    for purpose in ["R", "transfer"]
-]
+# How each sentence under an unused course begins, and the optional line of the rules that it takes, if any.
+REASONS = {
+    "Not yet": None,
+    "Its grade, .*, earns no credit": None,
+    "No requirement": None,
+    "It carries": None,
+    "Not needed": None,
+    "It would": None,
+    "The same": None,
+    "An equivalent": "equivalent",
+    "Expired": "within",
+    "Excluded from": "except",
+    "Its grade, .*, doesn't meet the minimum of .* for R": "minimum grade",
+    "It has no grade to meet the minimum of .* for R": "minimum grade",
+    "Its grade, .*, doesn't meet the minimum of .* for transfer": "transfer grade",
+    "It has no grade to meet the minimum of .* for transfer": "transfer grade",
+}
 reasons_seen = Counter()
 
 
@@ -80,8 +87,14 @@ def audit(case):
     expect(heading, "Unused courses:" if unused else "Unused courses: none")
     expected = [[row(course), *reasons(case, course, used, lacking)] for course in unused]
     expect(sorted(entry.split("\n    ") for entry in entries), sorted(expected))
-    reasons_seen.update(start for start in REASONS + CATALOG_REASONS if re.search(f"\n    {start}", unused_section))
+    reasons_seen.update(start for start in REASONS if re.search(f"\n    {start}", unused_section))
     return remaining
+
+
+def check_reasons_seen(at_least, without=()):
+    """A sentence that the cases never call for would go unchecked. `without` is the lines that none of them has."""
+    for start, line in REASONS.items():
+        assert line in without or reasons_seen[start] >= at_least, (start, reasons_seen)
 
 
 def expect(found, expected):
