@@ -127,9 +127,8 @@ def graded_case(seed):
     """A third of the courses earn no credit, and some of those look just like a row that passed."""
     rng = random.Random(seed)
     case = edge_case(seed)
-    passing = {course: rng.choice(passing_grades(course)) for course in case.courses}
     courses = [
-        course._replace(grade=rng.choice(NO_CREDIT) if rng.random() < 1 / 3 else passing[course])
+        course._replace(grade=rng.choice(NO_CREDIT if rng.random() < 1 / 3 else passing_grades(course)))
         for course in case.courses
     ]
     return case._replace(courses=courses)

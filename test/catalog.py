@@ -52,9 +52,7 @@ def catalog_case(seed):
             grade=rng.choice([*passing_grades(course), "", "F"]),
         )
 
-    # A row doesn't show its grade, so two that look the same are given the same one.
     courses = [redrawn(course) for course in case.courses]
-    by_row = {course._replace(grade=""): course for course in courses}
     requirements = [
         requirement._replace(
             families=rng.sample(EDGE_FAMILIES, 1),
@@ -66,7 +64,7 @@ def catalog_case(seed):
         for requirement in case.requirements
     ]
     return case._replace(
-        courses=[by_row[course._replace(grade="")] for course in courses],
+        courses=courses,
         requirements=requirements,
         links=case.links + links,
         transfer_grade=random_minimum(rng),

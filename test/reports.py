@@ -1,8 +1,9 @@
 """Reads the built program's report on a case, and checks it against the model."""
+import itertools
 import re
-from collections import Counter
+from collections import Counter, defaultdict
 
-from model import PASSING, amount, can_fill, is_transfer, reasons, total
+from model import amount, can_fill, is_transfer, reasons, total
 from program import run
 
 # How each sentence under an unused course begins, and the optional line of the rules that it takes, if any.
@@ -45,16 +46,31 @@ def check_transfers(case, requirement, placed, used, unused):
 
 
 def audit(case):
-    """Reads the allocation from the report, checks that it's lawful and prefers our own courses, and
-    works out every other line from it. Returns the credits that it leaves."""
+    """Runs the program, checks that its allocation is lawful and prefers our own courses, and works out
+    every other line of the report from that. Returns the credits that it leaves."""
     # Columns are padded to line up, which doesn't matter here.
     report = re.sub(r"(?<=\S) +", " ", run(case))
+    mistakes = []
+    for by_row in readings(case, report):
+        try:
+            return check_report(case, report, by_row)
+        except AssertionError as mistake:
+            mistakes.append(mistake)
+    raise mistakes[0] if mistakes else AssertionError(f"a row isn't in the transcript:\n{report}")
+
+
+def readings(case, report):
+    """Gives each way to map the rows that count to courses. A row doesn't show its grade, so several
+    courses may print alike. The whole report has to be right for one choice among them."""
+    alike = defaultdict(list)
+    for course in dict.fromkeys(case.courses):
+        alike[f"  {row(course)}"].append(course)
+    counted = re.findall(r"(?m)^  .*", report.partition("\nUnused courses:")[0])
+    return (dict(zip(counted, courses)) for courses in itertools.product(*(alike[line] for line in counted)))
+
+
+def check_report(case, report, by_row):
     summary, *sections, unused_section = report.split("\n\n")
-
-    # A row doesn't show its grade. Of two that look the same, the one that counts must have passed.
-    passed_last = sorted(case.courses, key=lambda course: course.grade in PASSING)
-    by_row = {f"  {row(course)}": course for course in passed_last}
-
     assert len(sections) == len(case.requirements)
     used, placed_in, lacking = [], {}, {}
     for requirement, section in zip(case.requirements, sections):
