@@ -5,7 +5,9 @@ import sys
 import time
 
 sys.path.insert(0, os.path.join(os.path.dirname(__file__), "..", "test"))
-from progress import MANY_BRANCHES, read_range, running
+from cases import MANY_BRANCHES
+from program import running
+from reports import read_range
 
 start, due = time.monotonic(), 5
 with running(MANY_BRANCHES) as process:

@@ -132,3 +132,18 @@ def graded_case(seed):
         for course in case.courses
     ]
     return case._replace(courses=courses)
+
+
+def open_case(credits, needs):
+    """Every course is ours, and every requirement accepts them all."""
+    courses = [Course(f"K{family} a", family, AS_OF, amount, "Home") for family, amount in enumerate(credits)]
+    requirements = [Requirement(f"R{number}", need, range(len(courses)), None) for number, need in enumerate(needs)]
+    return Case(courses, requirements, [], 0, AS_OF)
+
+
+# This search takes minutes, and leaves 7 credits.
+MANY_BRANCHES = open_case(
+    [51, 48, 96, 58, 92, 114, 43, 64, 39, 97, 59, 98, 100, 20, 29]
+    + [110, 101, 39, 80, 84, 105, 73, 101, 32, 116, 52, 57, 40, 82, 43],
+    [176] * 12,
+)

@@ -6,59 +6,20 @@ import re
 import select
 import signal
 import subprocess
-import tempfile
 import time
-from contextlib import ExitStack, contextmanager, suppress
+from contextlib import ExitStack, suppress
 from decimal import Decimal
 
-NUMBER = r"(\d+(?:\.\d\d?)?)"
-LINE = re.compile(f"credit-mapper: still searching; the credits remaining are between {NUMBER} and {NUMBER}\n")
-
-# A case is its courses' credits and its requirements' needs. This one takes minutes, and leaves 7.
-MANY_BRANCHES = (
-    [51, 48, 96, 58, 92, 114, 43, 64, 39, 97, 59, 98, 100, 20, 29]
-    + [110, 101, 39, 80, 84, 105, 73, 101, 32, 116, 52, 57, 40, 82, 43],
-    [176] * 12,
-)
+from cases import MANY_BRANCHES, open_case
+from program import running
+from reports import NUMBER, read_range
 
 
 def varied_case(course_count, requirement_count, most_credits):
     """Hardly any two sets of courses have the same total, which makes each step of the search slow."""
     rng = random.Random(1)
     credits = [Decimal(rng.randint(10 * most_credits, 100 * most_credits)) / 100 for _ in range(course_count)]
-    return credits, [round(sum(credits) / requirement_count)] * requirement_count
-
-
-@contextmanager
-def running(case, stderr=subprocess.PIPE):
-    """Every requirement accepts every course. The program is killed at the end of the block."""
-    credits, needs = case
-    codes = [f"GEN {101 + at}" for at in range(len(credits))]
-    with tempfile.TemporaryDirectory() as folder:
-        with open(f"{folder}/courses.csv", "w") as file:
-            print("course,completed,credits,school", file=file)
-            for code, amount in zip(codes, credits):
-                print(f"{code},2024-05-10,{amount},Home", file=file)
-
-        with open(f"{folder}/rules.txt", "w") as file:
-            print("certificate: Test\nschool: Home\ntransfer cap: 0", file=file)
-            for number, need in enumerate(needs):
-                print(f"requirement: R{number}\ncredits: {need}\ncourses: {', '.join(codes)}", file=file)
-
-        command = [os.path.abspath(os.environ["PROGRAM"]), "courses.csv", "rules.txt", "--as-of", "2027-01-06"]
-        with subprocess.Popen(command, cwd=folder, stdout=subprocess.PIPE, stderr=stderr, text=True) as process:
-            try:
-                yield process
-            finally:
-                process.kill()
-
-
-def read_range(line):
-    match = LINE.fullmatch(line)
-    assert match, line
-    low, high = map(Decimal, match.groups())
-    assert low <= high, line
-    return low, high
+    return open_case(credits, [round(sum(credits) / requirement_count)] * requirement_count)
 
 
 def writes_within(seconds, process):
@@ -113,12 +74,11 @@ def check_same_report(case):
             assert process.communicate(timeout=60)[0] == report and process.returncode == 0
 
 
-if __name__ == "__main__":
-    low, high = first_range(MANY_BRANCHES)
-    assert 0 < low <= 7 <= high < 176, (low, high)
+low, high = first_range(MANY_BRANCHES)
+assert 0 < low <= 7 <= high < 176, (low, high)
 
-    # These spend minutes on their first floor, before any branch. The second's needs are near the limit.
-    first_range(varied_case(120, 6, 300))
-    first_range(varied_case(60, 5, 14000))
+# These spend minutes on their first floor, before any branch. The second's needs are near the limit.
+first_range(varied_case(120, 6, 300))
+first_range(varied_case(60, 5, 14000))
 
-    check_same_report(varied_case(24, 4, 300))
+check_same_report(varied_case(24, 4, 300))

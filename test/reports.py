@@ -1,7 +1,8 @@
-"""Reads the built program's report on a case, and checks it against the model."""
+"""Reads the built program's output, and checks its report on a case against the model."""
 import itertools
 import re
 from collections import Counter, defaultdict
+from decimal import Decimal
 
 from model import amount, can_fill, is_transfer, reasons, total
 from program import run
@@ -24,6 +25,11 @@ REASONS = {
     "It has no grade to meet the minimum of .* for transfer": "transfer grade",
 }
 reasons_seen = Counter()
+
+NUMBER = r"(\d+(?:\.\d\d?)?)"
+PROGRESS_LINE = re.compile(
+    f"credit-mapper: still searching; the credits remaining are between {NUMBER} and {NUMBER}\n"
+)
 
 
 def row(course):
@@ -111,6 +117,14 @@ def check_reasons_seen(at_least, without=()):
     """A sentence that the cases never call for would go unchecked. `without` is the lines that none of them has."""
     for start, line in REASONS.items():
         assert line in without or reasons_seen[start] >= at_least, (start, reasons_seen)
+
+
+def read_range(line):
+    match = PROGRESS_LINE.fullmatch(line)
+    assert match, line
+    low, high = map(Decimal, match.groups())
+    assert low <= high, line
+    return low, high
 
 
 def expect(found, expected):
