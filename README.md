@@ -1,11 +1,52 @@
 # Prior Learning Credit Mapper
 
-Assigns a student's past courses to a certificate's requirements so that the least study remains,
-within expiry dates and the transfer cap. It prints the allocation, the credits remaining, and the
-reason for each unused course.
+This command tells a college adviser the least that a returning student still has to study for a
+certificate. It reads the student's past courses and the certificate's rules, and assigns courses to
+requirements, within the time limits and the cap on transfer credit. It prints that allocation, the
+credits remaining, and the reason for each unused course.
 
-Build it with `stet release -o out/credit-mapper`, and then run it:
+## An example
+The student's courses are in examples/courses.csv:
 
+```
+course,completed,credits,school
+ACCT 101,2023-05-12,3,Riverside College
+ACCT 101,2024-05-10,4,Riverside College
+BUS 120,2024-12-13,3,Riverside College
+MTH 110,2019-06-07,3,Valley State
+MATH 101,2018-12-14,2,Riverside College
+ENG 101,2019-06-07,3,Valley State
+COMM 105,2019-06-07,2.5,Valley State
+CIS 110,2019-12-13,3,Riverside College
+ART 100,2020-05-08,3,Riverside College
+```
+
+The certificate's rules are in examples/rules.txt:
+
+```
+certificate: Bookkeeping
+school: Riverside College
+transfer cap: 6
+equivalent: MATH 101, MTH 110
+
+requirement: Accounting
+  credits: 4
+  courses: ACCT 101, ACCT 102, BUS 120
+  within: 5 years
+
+requirement: Software
+  credits: 3
+  courses: CIS 110, BUS 120
+  within: 3 years
+
+requirement: General studies
+  credits: 9
+  courses: MATH 101, ENG 101, COMM 105
+```
+
+From this folder, build the program, and then run it with the date on which to judge expiry:
+
+    stet release -o out/credit-mapper
     out/credit-mapper examples/courses.csv examples/rules.txt --as-of 2027-01-06
 
 ```
@@ -36,95 +77,106 @@ Unused courses:
 ```
 
 It exits with 0 after a report, 1 for a mistake in a file, 2 for a bad command line or a file that
-can't be read, and 3 if the report couldn't be written. Both files are UTF-8.
+can't be read, and 3 if the report couldn't be written. A mistake is refused by its line number.
 
-## The student's courses
-This is CSV, with a row for each course. The columns can be in any order, `grade` is optional, and
-any others are ignored. So are invisible characters, such as a soft hyphen, in the headings.
+## How courses count
+A course counts whole, toward one requirement, so its spare credits don't go to another. A transfer
+uses all of its credits from the cap, even if its requirement needs fewer, and can't count if less
+of the cap is left. A code means the same course at every school, and of a course's repeats and
+equivalents, only one counts. A course that's too old for one requirement can still fill another.
+
+Your own courses come before transfers. A requirement never counts a transfer if unused courses of
+yours that it accepts could replace it and leave no more to study, even if they're older or have
+lower grades. Several of yours may replace one transfer, and one may replace several. But courses
+aren't moved between requirements to make room. So one of yours stays unused while its equivalent
+counts elsewhere, even as a transfer, and another allocation may do as well with fewer transfers.
+
+## What to check before you rely on a report
+The program takes both files at their word. In these ways, a course can count when it shouldn't.
+
+In the student's courses:
+
+- **A blank or missing grade passes,** even if another column says `Failed` or `42`.
+- **A transfer that's entered under your school counts as yours,** unless its grade is TR. That
+  includes a row with your school, no grade, and TR in an ignored column.
+- **Anything after a code's number makes a different course,** such as a title, an R, or a section
+  number that isn't refused, as in `MATH 101/01` or `MATH101-01`. So `ACCT 290 R` can count beside
+  `ACCT 290`, or despite `except: ACCT 290`.
+- **Another school's subjects and numbers are taken at face value.** Its ACCT 250 fits
+  `any ACCT 200-299` even if it's a first course there, and its ACCT 2010 doesn't. Check each
+  transfer, and use `except:` or `equivalent:` where a school numbers its courses differently.
+
+In the rules:
+
+- **A typo or an abbreviation matches nothing.** On an `except:` line that lets the course count,
+  and on an `equivalent:` line it lets both count.
+- **A pattern that fits nothing isn't pointed out,** so `except: any ACTC` and `except: any courses`
+  exclude nothing.
+- **A condition or a range in unfamiliar words passes as a code, and does nothing.** Examples are
+  `any ACCT, unless repeated`, `any ACCT, at least a C`, `ACCT 20x`, `ACCT XXX` and `ACCT 200-level`.
+
+A course can also be left out when it should count:
+
+- **An excepted range reaches through equivalents.** With `equivalent: MATH 101, MTH 095`, the line
+  `except: any course 0-99` excludes MATH 101. Writing `courses: any course 100-999` instead avoids that.
+- **A misspelled school or code isn't recognized.** Check the names if a report has "(transfer)" or
+  "No requirement accepts it" where it shouldn't.
+
+The report helps with some slips. Where a code or a school in one file has all the words and numbers
+of one in the other, and yet doesn't match it, the report says so under its totals:
 
 ```
-course,completed,credits,school,grade
-ACCT 101,2023-05-12,3,Riverside College,D
-ACCT 101,2024-05-10,4,Riverside College,B+
-BUS 120,2024-12-13,3,Riverside College,A
-MTH 110,2019-06-07,3,Valley State,TR
+Check these names. They look alike, but were taken as different:
+  'also BUS 120' in the rules, and 'BUS 120' in the courses
 ```
+
+It won't find a typo, and it never checks a pattern. It also leaves out a pair that's in one file
+together, such as a course and its lab, and a course that the same list already covers.
+
+## Writing the files
+Both files are UTF-8, and credits run from 0 to 100000 with up to two decimals. Codes, schools and
+grades match whatever their case, spacing or style of dash.
+
+A code also ignores its number's leading zeros, and any dashes, dots, asterisks and underscores
+between its subject and its number. So `ACCT 90`, `ACCT-090` and `acct_90` are one course, though
+the report prints each row's own spelling. Other marks matter, so `C# 101` isn't `C 101`.
+
+### The student's courses
+This file is CSV, with a row for each course. It needs the four columns in the example, in any order,
+and may have a `grade` column. Other columns are ignored, as are invisible characters in headings.
 
 - These grades pass: A, B, C and D, each also with + or -, and P, S, CR, TR and a blank.
 - These earn no credit: F, W, WF, WP, I, IP, NP, NC, U and AU. Such a course never counts, uses none
-  of the transfer cap, and doesn't keep a repeat or an equivalent from counting.
-- TR marks a transfer, so a row with TR and your own school is refused. Give the school where the course
-  was taken. A transfer that's entered under your school with any other grade is taken as yours.
+  of the cap, and doesn't keep a repeat or an equivalent from counting.
 
-Grades match whatever their case, spacing or style of dash, and any other is refused by its line.
-For another scale, such as percentages, replace each grade with P if your school gives credit for it,
-and with F if it doesn't. You can keep the originals in a column with another heading.
+These are refused:
 
-A row whose grade is blank or missing is refused if a column that's otherwise ignored, such as
-`Result`, holds just a grade that earns no credit. If that's really something else, like F for fall,
-give the row a grade. And without a `grade` column, a heading that contains "grade", such as
-`Final grade`, is refused until you rename it. **Otherwise a blank or missing grade passes,** even if
-another column says `Failed` or `42`.
+- Any other grade. For a scale such as percentages, write P if your school gives credit, and F if not.
+- A row with the grade TR and your own school. Give the school where the course was taken.
+- A row with no grade, if an ignored column holds just a grade that earns no credit. If that's
+  something else, like F for fall, give the row a grade.
+- Any heading that contains "grade", such as `Final grade`, if there's no `grade` column.
+- A code that may have a section number, because it has a space, a dash, a dot, an asterisk or an
+  underscore anywhere between two numbers, as in `MATH 101-01`. Write a real one with no spaces and no
+  such mark before its first number, like `MATH220-1` or `15-112`, and it's taken whole.
 
-### Section numbers
-Leave section numbers out of the codes. A row is refused if its code has two numbers with a space, a
-dash, a dot, an asterisk or an underscore anywhere between them, as in `MATH 090 01` or `MATH 101-01`.
-
-The exception is a code with no spaces, and no such mark before its first number, like `MATH220-1` or
-`15-112`. That's taken whole, so write a real code with two numbers that way. A section number that's
-written so, or after another mark as in `MATH 101/01`, makes a different course. `COMPSCI 1JC3` has
-only letters between its numbers, and is taken too.
-
-## The certificate's rules
-```
-certificate: Bookkeeping
-school: Riverside College
-transfer cap: 6
-equivalent: MATH 101, MTH 110
-
-requirement: Accounting
-  credits: 4
-  courses: ACCT 101, ACCT 102, BUS 120
-  within: 5 years
-
-requirement: Software
-  credits: 3
-  courses: CIS 110, BUS 120
-  within: 3 years
-
-requirement: General studies
-  credits: 9
-  courses: MATH 101, ENG 101, COMM 105
-```
+### The certificate's rules
+Indents and blank lines don't matter, and a line that begins with `#` is a comment.
 
 | Line | What it says |
 |-|-|
 | `certificate:` | The certificate's name. |
-| `school:` | Your school. A course from any other is a transfer. |
-| `transfer cap:` | The most credits that may transfer, over the whole certificate. It has to come before the first requirement. |
-| `transfer grade:` | A minimum grade for every transfer. It's optional, and also has to come before the first requirement. |
-| `equivalent:` | Courses that can stand in for each other, of which only one counts. There can be any number of these lines, and those that share a course are merged. |
+| `school:` | Your school, wherever the line stands. A course from any other is a transfer. |
+| `transfer cap:` | The most credits that may transfer in all. It comes before the first requirement. |
+| `transfer grade:` | An optional minimum grade for every transfer. It comes before the first requirement too. |
+| `equivalent:` | Codes, but not patterns, that can stand in for each other. Any number of these lines may stand anywhere, and those that share a code are merged. |
 | `requirement:` | Begins a requirement, which the next five lines describe. |
 | `credits:` | The credits that it needs. |
-| `courses:` | The courses that can fill it, as codes or patterns. Repeat the line for a long list. |
-| `except:` | Codes or patterns that can't fill it, even though `courses:` covers them. It's optional, and may be repeated. |
+| `courses:` | The codes or patterns that can fill it. Repeat the line for a long list. |
+| `except:` | Codes or patterns that can't fill it after all. It's optional, and may be repeated. |
 | `minimum grade:` | The grade that a course needs. Without it, any that passes will do. |
-| `within:` | How recent they must be, in years or months. Without it, they never expire. |
+| `within:` | How recent a course must be, in years or months. Without it, none expires. |
 
-Indents and blank lines don't matter, and a line that begins with `#` is a comment. In both files,
-codes and schools match whatever their case and spacing, and credits run from 0 to 100000 with up to
-two decimals. `school:` and `equivalent:` apply to the whole certificate wherever they stand.
-
-### When two codes are the same course
-In both files, a code also ignores the dashes, dots, asterisks and underscores between its subject and
-its number, and that number's leading zeros. So `ACCT 90`, `ACCT-090` and `acct_90` are the same course
-for every rule, and the report prints each row's own spelling. This doesn't apply to schools.
-
-Other marks still matter, so `C# 101` isn't `C 101`. So does all that follows the number: `BIO 101 L`
-isn't `BIO 101`. **A title or an R after the number makes a different course,** so `ACCT 290 R` can
-count beside `ACCT 290`, or despite `except: ACCT 290`.
-
-### Patterns and exceptions
 "Any 200-level accounting course except ACCT 290, or BUS 120, with a C or better" is written:
 
 ```
@@ -133,170 +185,98 @@ count beside `ACCT 290`, or despite `except: ACCT 290`.
   minimum grade: C
 ```
 
-A pattern is `any course`, `any ACCT`, `any course 200-299` or `any ACCT 200-299`, in upper or lower
-case. Its subject is one word with no digit. A range includes both ends, and takes any style of dash.
+A pattern is `any course`, `any ACCT`, `any course 200-299` or `any ACCT 200-299`, in either case. Its
+subject is one word with no digit, and its range includes both ends. A code's number is its first
+run of digits, and its subject is all that comes before. A subject ignores spaces, and the four marks
+above at its end. So `POL SCI-090L` fits `any POLSCI. 1-99`, and `ACCTG 250` doesn't fit `any ACCT`.
+A code without digits is all subject, and is in no range.
 
-A code's subject is all that precedes its first digit, without spaces or any of those four marks at its
-end, and its number is its first run of digits. So `POL SCI-090L` fits `any POLSCI 1-99`, and
-`ACCTG 250` doesn't fit `any ACCT`. A pattern's subject loses the same final marks, so `any ACCT.` is
-`any ACCT`. A code without digits is all subject, and in no range.
+A list covers a course if its code, or any equivalent code, is listed or fits a pattern. An exception
+always wins, for its own requirement alone. Fitting one pattern doesn't make two courses equivalent.
 
-`courses:` and `except:` each cover a course if its code, or any equivalent code, is listed or fits a
-pattern. The exception always wins, for its own requirement alone. Fitting the same pattern doesn't
-make courses equivalent, and an `equivalent:` line can't have a pattern.
+A minimum is a letter from A+ to D-, which that grade or better meets, so C- misses a minimum of C.
+P, S, CR and TR meet it only if they're listed after the letter, as in `transfer grade: C, TR`, and a
+blank never does. Each row is judged by its own grade, against every minimum that applies to it.
 
-A pattern that fits nothing isn't pointed out, since a student often has no course in a subject. So a
-slip such as `any ACTC` or `any courses` goes unnoticed, and on an `except:` line it lets the courses
-count.
-
-**Patterns take other schools' subjects and numbers at face value.** Another school's ACCT 250 fits
-`any ACCT 200-299` even if it's a first course there, and its ACCT 2010 doesn't. So check each
-transfer, and use `except:` or `equivalent:` where a school numbers its courses differently.
-
-### Minimum grades
-`minimum grade:` and `transfer grade:` each give a letter grade from A+ to D-, which that grade or
-better meets. C- is below C. P, S, CR and TR meet it only if they're listed after the letter:
-
-```
-transfer grade: C, TR
-```
-
-A blank or missing grade never meets a minimum. Each row is judged by its own grade, and where both
-minimums apply, it has to meet both.
-
-### Slips in names
-A name that's misread would match nothing, so these are refused in the rules:
+A name that's misread would match nothing, so these are refused:
 
 - A comment after a value. A `#` is part of a name only as in `C# 101` or `Elective #2`.
-- A code or a school with `;`, `|` or `//` in it, or that begins with `"`.
-- An item that isn't a pattern and has one of these words, in upper or lower case: all, and, any, but,
-  except, excluding, grade, minimum, not, or, than, with, within, years. A word ends at a space or a
-  colon. So `any ACCT, except ACCT 290` is refused, and the condition goes on a line of its own. List a
-  real code such as OR 301 without its spaces, and it will still match. **Other wordings of a condition
-  pass as codes, and do nothing,** as in `any ACCT, unless repeated` or `any ACCT, at least a C`.
-- A code with two numbers, as in `A 1 A 2`, or with a word that begins with a mark, as in
-  `A 2 (new)`. If that really is one code, write it without the spaces, and it will still match.
-  The marks that a code ignores, as in `ACCT - 201`, aren't refused.
-- A code that ends in a space and a word like `200-299`, `2xx` or `200+`. Write a pattern, or if it
-  really is one code, again leave out the spaces. Only those three shapes are refused: two numbers
-  with a dash between, a number and two or more x's, and a number and a plus. So `ACCT 20x`,
-  `ACCT XXX` and `ACCT 200-level` are each taken as one course's code.
+- A code or a school that has `;`, `|` or `//` in it, or that begins with `"`.
 - An item whose first word is `any`, but that isn't a pattern, or whose range runs backward.
+- Any other item with one of these words, in either case: all, and, any, but, except, excluding, grade,
+  minimum, not, or, than, with, within, years. A word ends at a space or a colon.
+- A code with two numbers, as in `A 1 A 2`, or with a word that begins with a mark, as in `A 2 (new)`.
+  The marks that a code ignores, as in `ACCT - 201`, are allowed.
+- A code that ends in a space and a word like `200-299`, `2xx`, `1xxx` or `200+`.
 
-Other stray text, as in `also BUS 120` or `Home (ours)`, can't be told from part of a name. So where
-a name in one file has all the words and numbers of a name in the other, and yet doesn't match it,
-the report says so under its totals. If they're meant to be the same, mend the file and run it again.
-
-```
-Check these names. They look alike, but were taken as different:
-  'also BUS 120' in the rules, and 'BUS 120' in the courses
-```
-
-It leaves out a pair that's in one file together, such as a course and its lab, and a course that the
-same list already covers. It checks excepted codes too, but never a pattern, and it won't find a typo
-or an abbreviation. If a report has "(transfer)" or "No requirement accepts it" where it shouldn't,
-check the names. On an `equivalent:` line, a typo can let both courses count, and on an `except:` line
-it can let the course count.
-
-A course counts whole, toward one requirement. A transfer that counts uses all of its credits from
-the cap, even if its requirement needs fewer. NOTES.md has the other choices that the spec left open.
-
-## Your own courses come before transfers
-A transfer has to be sent for and evaluated, and uses up cap. So a requirement never counts one if
-unused courses from your school could replace it, and leave no more to study.
-
-- Several of yours may replace one transfer, and one of yours may replace several.
-- If the student took a course or its equivalent both with you and elsewhere, yours replaces the
-  transfer in the same way, even if it's older or has a lower grade.
-- The requirement still has to accept your course, and transfers still fill what yours don't.
-- A transfer that gives way is listed under "Unused courses", and uses none of the cap.
-
-Each requirement is taken by itself, and courses aren't moved between them to make room. So one of
-yours stays unused while its equivalent counts toward another requirement, and some other allocation
-may leave as little to study with fewer transfer credits.
+If one of the last three refuses a real code, such as OR 301, write it without spaces. It still matches.
 
 ## How long it takes
-The search is exact, and always runs until it has the best allocation. Once it has run for 5
-seconds, and every 30 seconds after that, it writes a line like this to standard error:
+The search is exact, and runs until it has the best allocation. On random cases in which courses fit
+many requirements, up to 80 courses nearly always took a second or less. At 200 it often took half a
+minute or more, and at 400 over a minute.
+
+The problem is NP-hard, and a few cases in a thousand take far longer than others of their size. One
+with 40 courses took six minutes, and one with 30 was stopped after ten. Those had credits such as
+2.67, or hours of many sizes, and requirements that could only just be filled. Whole credits can be
+slow too: one case of 30 courses, each of 3 or 4 credits, took 40 seconds.
+
+After 5 seconds, and every 30 seconds after that, a line like this goes to standard error:
 
     credit-mapper: still searching; the credits remaining are between 5 and 9
 
-The first number is as much as the search has shown must remain, and the second is what its best
-allocation so far leaves. The answer will be one of those or between them, so you can judge whether
-to wait. Until the search has taken its first step, the range runs from 0 to all that's needed. A
-line that can't be written is dropped, and doesn't change the report or the exit code.
+The search has shown that the first number must remain, and its best allocation so far leaves the
+second, so you can judge whether to wait. At first the range runs from 0 to all that's needed.
 
-On random cases in which courses fit many requirements, up to 80 courses nearly always took a second
-or less. At 200 it often took half a minute or more, and at 400 over a minute.
-
-The problem is NP-hard, and a few cases in a thousand take far longer than others of their size. One
-with 40 courses took six minutes, and one with 30 was stopped after ten. The slow ones had credits
-such as 2.67, or hours of many different sizes, and requirements that could only just be filled.
-
-## What's proved, and what's tested
-The proofs cover choosing the allocation and finding the reasons. Reading the files, matching a code
-to a pattern, and writing the report are only tested. So the rules below hold for the codes, schools
-and grades as they were read. For example, `ACCT 201` and `ACCT 201 R` are read as different
-courses, and both can count. And a failed course can count if its row has no grade.
-
-These are proved, for all courses, rules and dates:
+## What's proved, and what's only tested
+The proofs cover choosing the allocation and finding the reasons. They hold for all courses, rules and
+dates as they were read, so they don't replace the checks above. These are proved:
 
 - No allocation of whole courses that follows the rules leaves fewer credits.
-- Two codes are treated as equivalent just when a chain of `equivalent:` lines links them.
-- No course counts twice. Of several rows with the same code or equivalent codes, at most one counts.
-- A course only counts toward a requirement whose `courses:` covers it and whose `except:` doesn't,
-  by its own code or an equivalent one. It never counts there if it has expired for that requirement,
-  misses its minimum grade, or is dated after the adviser's date.
-- A course whose grade earns no credit never counts. It's given just one reason: its date, if that's
-  after the adviser's, and otherwise its grade.
-- A transfer that misses the transfer grade never counts. If it's completed and passed, missing that
-  grade is the only reason given for it.
-- Transfer credit stays within the cap.
-- A row with the grade TR is never taken as your school's. Once both files are read, they're refused
-  just when such a row names your school.
+- No course counts twice. Of several rows with the same code or equivalent codes, at most one counts,
+  and two codes are equivalent just when a chain of `equivalent:` lines links them.
+- A course only counts toward a requirement whose `courses:` covers it and whose `except:` doesn't.
+  It never counts there if it has expired, or misses the minimum grade.
+- A course never counts if it's dated after the adviser's date, if its grade earns no credit, or if
+  it's a transfer that misses the transfer grade.
+- Transfer credit stays within the cap. A row with the grade TR is never taken as your school's, and
+  the refusal for that comes just when such a row names your school.
 - What each requirement lacks, and the transfer credits used, are just what the allocation comes to.
-- No requirement is given a course that it could spare.
-- No requirement counts a transfer that unused courses from your school could replace without
-  breaking a rule, leaving more to study, or changing what another requirement counts.
+- No requirement has a course that it could spare. Nor does it count a transfer that unused courses of
+  yours could replace without breaking a rule, leaving more to study, or changing another requirement.
 - Every unused course has a reason, each reason is true, and together they account for every
   requirement whose `courses:` covers it.
-- A requirement that turns a course down gives the first of these that applies: it's excluded, it has
-  expired, or it's below the minimum grade.
-- The cap is only given as the reason if counting the course would have left less to study.
-- The final credits remaining lie within every range that the search gives on the way, ends included.
-- The search ends. That printing those ranges never holds it up is only tested.
+- A failed course is told only of its grade, or of its date if that's too late. A completed and passed
+  transfer that misses the transfer grade is told only that. A requirement gives expiry only if it
+  doesn't except the course, and its minimum grade only if neither applies. The cap is only blamed
+  if counting the course would have left less to study.
+- The search ends, and the final credits remaining lie within every range that it gives on the way.
 
-The claims are on `best_plan` and `Case.new` in src/plan.stet, `why_unused` in src/reasons.stet,
-`the_search_ends` in src/proofs/plan.stet, and the types `Case`, `Equivalents` and `Certificate`.
-
-The search isn't proved never to crash. Overflow, indexes and its two `panic` lines in src/bound.stet
-are checked on every run, so a bug there would stop the program, and not give a wrong report.
+The search isn't proved never to crash. Overflow, indexes and two `panic` lines in src/bound.stet are
+checked on every run, so a bug there would stop the program, and not give a wrong report.
 
 These are only tested:
 
-- Reading the two files. That includes refusing bad lines, such as a condition in a list, a section
-  number or a failing grade in another column. It also includes which codes, patterns or minimum a
-  line holds, which grade a row has, and when two spellings are the same code or school, or look alike.
-- Whether a code fits a pattern, by its subject and number.
-- Writing the report, with its sums, such as each requirement's "needs" and "has", and the reasons'
-  sentences and order. test/audit.py runs the built program on random files and dates. It checks that
-  each allocation is lawful, works out every other line of the report for itself, and on small cases
-  compares the credits remaining with a slow model's. test/catalog.py does the same with patterns,
-  exceptions and minimum grades, and checks that listing each pattern's courses gives the same report.
-- The "still searching" lines: that they show the search's latest range, how narrow that is, when
-  they come, and that the report is the same with or without them. test/progress.py tries those on
-  the built program, and slow/long_search.py, which is run by hand, follows a long search to its end.
+- Reading the two files, which includes every other refusal, and when two spellings are the same code
+  or school, or look alike.
+- Whether a code fits a pattern.
+- Writing the report, with its sums, and the reasons' sentences and order.
+- Printing the "still searching" lines, how narrow their ranges are, and that they never change the
+  report or hold it up.
 - The command line, the exit codes, and how soon the search ends.
 
-## How it works
-src/search.stet decides one course at a time, by branch and bound. At each step, src/relaxation.stet
-solves a linear program to suggest an allocation, and prices for the courses. From those prices,
-src/bound.stet works out in whole numbers a floor that no allocation can get below, which cuts off
-nearly every branch. The floor is proved for any prices, so the floating-point part only affects
-the speed, and which of several best allocations is found.
+## For programmers
+NOTES.md has the rules that must always hold, and the finer ones that this page leaves out. Check a
+change with `stet prove --thorough`, and then `stet test --thorough --scripts`.
 
-src/preference.stet then goes through that allocation's transfers, and replaces each that it can with
-your own courses, until none gives way.
-
-The search never reads the clock. It hands each new range to src/progress.stet, which keeps time and
-prints on a second thread.
+- src/transcript.stet and src/rules_file.stet read the two files. src/codes.stet finds a code's subject
+  and number, and src/listed_codes.stet decides whether a list's item is a code.
+- src/specs.stet defines the rules for the claims, and src/case.stet is the code that applies them.
+  The main claims are on `best_plan` in src/plan.stet and `why_unused` in src/reasons.stet.
+- src/search.stet decides one course at a time, by branch and bound. src/relaxation.stet solves a linear
+  program to suggest prices, from which src/bound.stet works out a floor that no allocation can get below.
+  That's proved for any prices, so floating point only affects the speed, and which best allocation is found.
+- src/preference.stet then replaces the transfers that it can. The search never reads the clock, and
+  src/progress.stet prints its ranges on a second thread.
+- src/end_to_end/ tests whole runs, by topic. The scripts in test/ run the built program on random cases,
+  and check each report against a slow model. Run slow/long_search.py by hand to follow a long search.

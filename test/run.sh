@@ -8,6 +8,14 @@ cp "$examples/courses.csv" "$examples/rules.txt" .
 "$PROGRAM" courses.csv rules.txt --as-of 2027-01-06 > out
 diff "$examples/report.txt" out
 
+# The README shows the example just as it is.
+for file in courses.csv rules.txt report.txt; do
+  case "$(cat "$examples/../README.md")" in
+    *"$(cat "$examples/$file")"*) ;;
+    *) echo "README.md doesn't show $file" >&2; exit 1 ;;
+  esac
+done
+
 # The files are in the wrong order.
 code=0
 "$PROGRAM" rules.txt courses.csv --as-of 2027-01-06 > out 2> err || code=$?
