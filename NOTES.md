@@ -39,14 +39,13 @@ None.
   each requirement whose `courses:` covers it gives, in the file's order, the first that applies of:
   excluded, expired, below its minimum grade. Then comes one reason for the rest, which is the first
   that applies of: no credits, an equivalent counts, already met, the cap.
-- Codes that look alike aren't pointed out if the student took both, or if the list that has the one
-  covers the other too. A list is an `equivalent:` line, or a requirement's `courses:`, or its
-  `except:`. Numbers are compared as written, so `ACCT 090` doesn't look like `ACCT 90 R`. Names that
-  look alike don't change the exit code.
+- Codes that look alike are compared list by list, where a list is an `equivalent:` line, or a
+  requirement's `courses:`, or its `except:`. Numbers are compared as written, so `ACCT 090` doesn't look
+  like `ACCT 90 R`. Names that look alike don't change the exit code.
 
 ### Names, codes and patterns
 - Codes and schools are free text, with no catalog. Characters that can't be seen are ignored when
-  names are compared, curly quotes match straight ones, and a dash or a minus sign matches a hyphen.
+  names are compared, curly quotes match straight ones, and a minus sign counts as a dash.
 - A code only loses the zeros and marks before its first number. So `MATH220-1`, `MATH220-01` and
   `MATH220.1` are three courses, and `Internship*` isn't `Internship`, though both fit `any Internship`.
 - A pattern's range is one word, so `any ACCT 200 - 299` is refused, as is `any ACCT 200`. Numbers

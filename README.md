@@ -130,8 +130,8 @@ Check these names. They look alike, but were taken as different:
   'also BUS 120' in the rules, and 'BUS 120' in the courses
 ```
 
-It won't find a typo, and it never checks a pattern. It also leaves out a pair that's in one file
-together, such as a course and its lab, and a course that the same list already covers.
+It won't find a typo, and it never checks a pattern. It also leaves out two codes if the student took
+both, as with a course and its lab, or if the list that has the one covers the other too.
 
 ## Writing the files
 Both files are UTF-8, and credits run from 0 to 100000 with up to two decimals. Codes, schools and
